@@ -1,0 +1,16 @@
+# Notes
+
+## Open questions about the spec
+- **Should a result step past zero when it can't be negative?** The spec has every operation step both ends, so that's what they do. The square of [0, 1] therefore starts at -2^-24, and so does its root.
+- **What is the square root of an interval with negative members?** They're left out, since they have no real root. If they were refused, `sqrt(x² + y²)` would fail near zero because of the step above. If every member is negative, the call fails.
+- **Is an infinity a "half float" that an interval can be made from?** It's taken to be, so `[inf, inf]` is an interval. It has no real members, so nothing is promised of arithmetic on it but a valid interval. A NaN is refused.
+- **What is the midpoint of an unbounded interval?** It's the infinite end, or 0 for the whole line.
+
+## Rules that must always hold
+1. Whichever members of the inputs I pick, the exact real result is inside the interval that I get back.
+2. An interval's lower end is never above its upper end, and neither end is ever NaN.
+3. Stepping down never gives a larger number, and stepping up never gives a smaller one. Stepping up from 65,504 gives infinity.
+4. An interval made from one half float contains that value and no other.
+5. An interval made from a decimal contains the number that I wrote, however many digits it has.
+6. Dividing by an interval that contains zero gives the whole line.
+7. An operation gives away no more than it has to by the spec: each end is one step from the rounded result.

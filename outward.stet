@@ -1,0 +1,3 @@
+// Interval arithmetic on half floats. The exact real result always lies inside the interval.
+
+pub module
