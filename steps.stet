@@ -1,0 +1,84 @@
+// Moves a half float to the neighbouring value, by arithmetic on its bit pattern.
+//
+// Apart from the sign bit, a half float's pattern counts its steps from zero, through the
+// subnormals and every exponent to infinity. So with its sign it's a rank, and a step adds or
+// subtracts 1. Both zeros have rank 0.
+
+pub module
+
+must not panic
+
+import half { F16 }
+
+const sign_bit = 0x8000
+const magnitude_mask = 0x7fff
+const infinity_rank = 0x7c00
+
+// Returns the next half float above `x`. Infinity and NaN stay as they are.
+pub inline fn up(x: F16) -> F16 {
+  claim if is_nan(x) { result == x } else { not is_nan(result) and value(result) >= value(x) }
+  claim if not is_nan(x) and x.bits() != 0x7c00 { are_neighbours(x, result) }
+  claim if x.bits() == 0x7bff { result.bits() == 0x7c00 }  // From 65,504 to infinity.
+
+  proof adjacent_ranks_are_neighbours(x, number_up(x))
+  if is_nan(x) { x } else { number_up(x) }
+}
+
+// Returns the next half float below `x`. Negative infinity and NaN stay as they are.
+pub inline fn down(x: F16) -> F16 {
+  claim if is_nan(x) { result == x } else { not is_nan(result) and value(result) <= value(x) }
+  claim if not is_nan(x) and x.bits() != 0xfc00 { are_neighbours(result, x) }
+  claim if x.bits() == 0xfbff { result.bits() == 0xfc00 }  // From -65,504 to negative infinity.
+
+  proof adjacent_ranks_are_neighbours(number_down(x), x)
+  if is_nan(x) { x } else { number_down(x) }
+}
+
+// These two are for callers that have already ruled out a NaN.
+internal inline fn number_up(x: F16) -> F16 { from_rank(min(rank(x) + 1, infinity_rank)) }
+internal inline fn number_down(x: F16) -> F16 { from_rank(max(rank(x) - 1, -infinity_rank)) }
+
+internal inline fn is_nan(x: F16) -> Bool { (x.bits() & magnitude_mask) > infinity_rank }
+
+// Signs are often unpredictable, so this negates by a mask and not by a branch.
+inline fn rank(x: F16) -> i32 {
+  ones_if_negative = -i32(x.bits() >> 15)
+  (i32(x.bits() & magnitude_mask) ^ ones_if_negative) - ones_if_negative
+}
+
+// Rank 0 gives the positive zero.
+inline fn from_rank(n: i32) -> F16 {
+  require -magnitude_mask <= n <= magnitude_mask
+
+  F16.from_bits(u16(max(n, -n)) | u16(n & sign_bit))
+}
+
+// The number that IEEE 754 says a bit pattern stands for, in units of 2^-24. An infinity comes out
+// as 65,536, which is beyond every finite value.
+pub spec fn value(x: F16) -> Int {
+  (exponent, fraction) = (Int((x.bits() >> 10) & 31), Int(x.bits() & 1023))
+  size = if exponent == 0 { fraction } else { (1024 + fraction) << (exponent - 1) }
+  if x.bits() >= 0x8000 { -size } else { size }
+}
+
+// Whether `low` is less than `high`, with no half float between them.
+pub spec fn are_neighbours(low: F16, high: F16) -> Bool {
+  value(low) < value(high)
+    and every bits: u16 { not (value(low) < value(F16.from_bits(bits)) < value(high)) }
+}
+
+proof fn rank_orders_values(a: F16, b: F16) {
+  claim (rank(a) < rank(b)) == (value(a) < value(b)) by bits
+}
+
+proof fn adjacent_ranks_are_neighbours(low: F16, high: F16) {
+  claim if rank(high) == rank(low) + 1 { are_neighbours(low, high) }
+
+  rank_orders_values(low, high)
+  prove every bits: u16 {
+    if value(low) < value(F16.from_bits(bits)) < value(high) { rank(low) + 1 < rank(high) }
+  } by {
+    rank_orders_values(low, F16.from_bits(bits))
+    rank_orders_values(F16.from_bits(bits), high)
+  }
+}
