@@ -1,3 +1,92 @@
 // Interval arithmetic on half floats. The exact real result always lies inside the interval.
 
 pub module
+
+import half { F16 }
+import ./steps
+
+// The numbers from one half float to another, including both. An infinite end means that there's
+// no bound on that side.
+//
+// The ends are kept as bits because a loop over records of plain numbers can be vectorized, and one
+// over records of F16s can't. A comparison with a NaN is false, so the `where` rules those out too.
+pub type Interval { lower_bits: u16, upper_bits: u16 }
+  where F32.from_half_bits(lower_bits) <= F32.from_half_bits(upper_bits)
+
+// A zero end is always the positive zero, so intervals with the same members are equal.
+Interval is Equal
+
+pub type Problem = not_a_number | reversed_ends
+
+Problem is Shown {
+  fn text(self) -> Text {
+    match self {
+      :not_a_number => "an interval can't be made from a NaN"
+      :reversed_ends => "the lower end is above the upper end"
+    }
+  }
+}
+
+// Returns the interval with exactly these ends.
+pub fn Interval.new(lower: F16, upper: F16) -> Interval fails Problem {
+  if steps.is_nan(lower) or steps.is_nan(upper) { fail :not_a_number }
+  if lower.to_f32() > upper.to_f32() { fail :reversed_ends }
+  between(without_negative_zero(lower), without_negative_zero(upper))
+}
+
+// Returns the interval that contains `x` and nothing else.
+pub fn Interval.point(x: F16) -> Interval fails Problem {
+  claim fails == steps.is_nan(x)
+  claim if succeeds { result.lower() == result.upper() }
+  claim if succeeds { steps.value(result.lower()) == steps.value(x) }
+
+  if steps.is_nan(x) { fail :not_a_number }
+  between(without_negative_zero(x), without_negative_zero(x))
+}
+
+// Returns the interval that contains every number.
+pub inline fn Interval.whole() -> Interval { Interval { lower_bits: 0xfc00, upper_bits: 0x7c00 } }
+
+pub inline fn Interval.lower(self) -> F16 { F16.from_bits(@lower_bits) }
+pub inline fn Interval.upper(self) -> F16 { F16.from_bits(@upper_bits) }
+
+pub inline fn Interval.contains(self, x: F64) -> Bool {
+  (lower, upper) = @ends()
+  F64(lower) <= x <= F64(upper)
+}
+
+// Returns the distance between the ends. It's exact, which can take more bits than an F32 has.
+pub fn Interval.width(self) -> F64 {
+  (lower, upper) = @ends()
+  if lower == upper { 0.0 } else { F64(upper) - F64(lower) }  // inf - inf would be a NaN.
+}
+
+// Returns the exact middle. If just one end is infinite, it's that end, and the whole line's is 0.
+pub fn Interval.midpoint(self) -> F64 {
+  (lower, upper) = @ends()
+  if lower == -upper { 0.0 } else { (F64(lower) + F64(upper)) / 2.0 }
+}
+
+// Prints every digit of each end, since a shortened one could fall inside the interval.
+Interval is Shown {
+  fn text(self) -> Text { "[{exact_text(@lower())}, {exact_text(@upper())}]" }
+}
+
+fn exact_text(x: F16) -> Text {
+  if not x.to_f32().is_finite() { return "{x}" }
+
+  // A half float is a multiple of 2^-24, so it has at most 24 places.
+  var digits = F64(x.to_f32()).to_fixed(24)
+  while digits.ends_with("0") { _ = digits.pop() }
+  digits.trim_suffix(".")
+}
+
+inline fn between(lower: F16, upper: F16) -> Interval {
+  Interval { lower_bits: lower.bits(), upper_bits: upper.bits() }
+}
+
+inline fn Interval.ends(self) -> (F32, F32) { (@lower().to_f32(), @upper().to_f32()) }
+
+inline fn without_negative_zero(x: F16) -> F16 {
+  if x.bits() == 0x8000 { F16.from_bits(0) } else { x }
+}

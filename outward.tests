@@ -1,0 +1,61 @@
+const inf = F64.infinity()
+const tiny = 1.0 / 16_777_216.0  // The smallest half float above zero.
+
+// The interval between two numbers that are half floats.
+fn span(lower: F64, upper: F64) -> Interval {
+  expect number(F16.from_f64(lower)) == lower and number(F16.from_f64(upper)) == upper
+  Interval.new(F16.from_f64(lower), F16.from_f64(upper))
+}
+
+fn number(x: F16) -> F64 { F64(x.to_f32()) }
+
+test "an interval made from one half float contains exactly that value" {
+  for bits in 0..=0xffff {
+    x = F16.from_bits(u16(bits))
+    if number(x).is_nan() {
+      expect Interval.point(x) fails :not_a_number
+      continue
+    }
+
+    point = Interval.point(x)
+    expect number(point.lower()) == number(x) and number(point.upper()) == number(x)
+    expect point.width() == 0.0 and point.midpoint() == number(x)
+    expect point.contains(number(x))
+    for other in [number(x).nextafter(inf), number(x).nextafter(-inf)] {
+      expect point.contains(other) == (other == number(x))
+    }
+  }
+}
+
+test "ends that are NaN or out of order are refused" {
+  (one, two, nan) = (F16.from_f32(1.0), F16.from_f32(2.0), F16.from_f32(F32.nan()))
+  expect Interval.new(two, one) fails :reversed_ends
+  expect Interval.new(nan, one) fails :not_a_number
+  expect Interval.new(one, nan) fails :not_a_number
+}
+
+test "the two zeros are the same end" {
+  expect span(0.0, -0.0) == span(-0.0, 0.0)
+  expect Interval.point(F16.from_bits(0x8000)) == span(0.0, 0.0)
+}
+
+expect Interval.whole() == span(-inf, inf)
+expect not Interval.whole().contains(F64.nan())
+
+fn width_and_midpoint(lower: F64, upper: F64) -> (F64, F64) {
+  interval = span(lower, upper)
+  (interval.width(), interval.midpoint())
+}
+
+expect width_and_midpoint(1.0, 2.0) == (1.0, 1.5)
+expect width_and_midpoint(-3.0, 1.0) == (4.0, -1.0)
+expect width_and_midpoint(0.0, tiny) == (tiny, tiny / 2.0)
+expect width_and_midpoint(tiny, 65_504.0) == (65_504.0 - tiny, 32_752.0 + tiny / 2.0)
+expect width_and_midpoint(-65_504.0, 65_504.0) == (131_008.0, 0.0)
+expect width_and_midpoint(1.0, inf) == (inf, inf)
+expect width_and_midpoint(-inf, 1.0) == (inf, -inf)
+expect width_and_midpoint(-inf, inf) == (inf, 0.0)
+
+expect "{span(-100.0, 0.0)}" == "[-100, 0]"
+expect "{span(tiny, 1.5)}" == "[0.000000059604644775390625, 1.5]"
+expect "{Interval.whole()}" == "[-Infinity, Infinity]"
