@@ -67,6 +67,44 @@ pub fn Interval.midpoint(self) -> F64 {
   if lower == -upper { 0.0 } else { (F64(lower) + F64(upper)) / 2.0 }
 }
 
+// The operations are inline and only choose between values, so that a caller's loop over lists of
+// intervals is vectorized.
+
+pub inline fn Interval.add(self, other: Interval) -> Interval {
+  (a, b) = @ends()
+  (c, d) = other.ends()
+  round_outward(a + c, b + d)
+}
+
+pub inline fn Interval.subtract(self, other: Interval) -> Interval {
+  (a, b) = @ends()
+  (c, d) = other.ends()
+  round_outward(a - d, b - c)
+}
+
+// Rounds the ends to half floats, and moves each one step outward.
+//
+// One step is enough, although the ends have then been rounded twice. Every half float is also an
+// F32, so neither rounding can carry a number past one. The exact end is therefore between the
+// rounded end's two neighbours.
+//
+// An end is only NaN if an operand is a lone infinity, as in inf - inf. That side gets no bound.
+inline fn round_outward(lower: F32, upper: F32) -> Interval {
+  between(
+    steps.number_down(F16.from_f32(greater(lower, -F32.infinity()))),
+    steps.number_up(F16.from_f32(lesser(upper, F32.infinity()))),
+  )
+}
+
+// Unlike `min` and `max`, these take one instruction, and return `b` if `a` is a NaN.
+inline fn lesser(a: F32, b: F32) -> F32 {
+  if a < b { a } else { b }
+}
+
+inline fn greater(a: F32, b: F32) -> F32 {
+  if a > b { a } else { b }
+}
+
 // Prints every digit of each end, since a shortened one could fall inside the interval.
 Interval is Shown {
   fn text(self) -> Text { "[{exact_text(@lower())}, {exact_text(@upper())}]" }

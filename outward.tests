@@ -1,13 +1,4 @@
-const inf = F64.infinity()
-const tiny = 1.0 / 16_777_216.0  // The smallest half float above zero.
-
-// The interval between two numbers that are half floats.
-fn span(lower: F64, upper: F64) -> Interval {
-  expect number(F16.from_f64(lower)) == lower and number(F16.from_f64(upper)) == upper
-  Interval.new(F16.from_f64(lower), F16.from_f64(upper))
-}
-
-fn number(x: F16) -> F64 { F64(x.to_f32()) }
+import ./tests/helpers { inf, number, span, tiny }
 
 test "an interval made from one half float contains exactly that value" {
   for bits in 0..=0xffff {

@@ -1,0 +1,80 @@
+import half { F16 }
+import outward { Interval }
+import random
+import ./helpers { inf, number, span, tiny }
+import ./plain { Ends }
+
+// Each end moves one step, even if the result was exact.
+expect span(1.0, 2.0).add(span(3.0, 4.0)) == span(3.998046875, 6.00390625)
+expect span(1.0, 2.0).subtract(span(3.0, 4.0)) == span(-3.001953125, -0.99951171875)
+expect span(1.0, 1.0).subtract(span(1.0, 1.0)) == span(-tiny, tiny)
+
+// A result that overflows keeps a finite end.
+expect span(65_504.0, 65_504.0).add(span(65_504.0, 65_504.0)) == span(65_504.0, inf)
+expect span(-65_504.0, -65_504.0).subtract(span(100.0, 100.0)) == span(-inf, -65_504.0)
+
+expect span(inf, inf).subtract(span(inf, inf)) == Interval.whole()
+expect span(inf, inf).add(span(-inf, -inf)) == Interval.whole()
+
+test "every pair of intervals with awkward ends" {
+  sizes = [tiny, 2.0 * tiny, 1023.0 * tiny, 1024.0 * tiny, 1.0, 3.0, 256.0, 65_504.0, inf]
+  ends = sizes.reversed().map(size => -size) + [0.0] + sizes
+  var intervals = List<Interval>()
+  for at, lower in ends {
+    for upper in ends[at..] { intervals.push(span(lower, upper)) }
+  }
+
+  for x in intervals {
+    for y in intervals { check_pair(x, y) }
+  }
+}
+
+test "random pairs of intervals" (seed: u64) {
+  var rng = random.new(seed)
+  for _ in 0..100 {
+    check_pair(random_interval(edit rng), random_interval(edit rng))
+  }
+}
+
+// Half of them are a few steps wide, and the rest have unrelated ends.
+fn random_interval(edit rng: random.Rng) -> Interval {
+  loop {
+    first = rng.below(0x10000)
+    second = if rng.below(2) == 0 { first ^ rng.below(8) } else { rng.below(0x10000) }
+    (a, b) = (number(F16.from_bits(u16(first))), number(F16.from_bits(u16(second))))
+    if not a.is_nan() and not b.is_nan() { return span(min(a, b), max(a, b)) }
+  }
+}
+
+fn check_pair(x: Interval, y: Interval) {
+  (sum, difference) = (x.add(y), x.subtract(y))
+  for result in [sum, difference] { expect ends(result).lower <= ends(result).upper }
+
+  // A lone infinity has no real members, so a valid interval is all that's promised.
+  (xs, ys) = (members(x), members(y))
+  if xs.is_empty() or ys.is_empty() { return }
+
+  expect ends(sum) == plain.add(ends(x), ends(y))
+  expect ends(difference) == plain.subtract(ends(x), ends(y))
+
+  for a in xs {
+    for b in ys {
+      expect sum.contains(a + b)
+      expect difference.contains(a - b)
+    }
+  }
+}
+
+fn ends(x: Interval) -> Ends {
+  Ends { lower: x.lower().to_f32(), upper: x.upper().to_f32() }
+}
+
+// Some real members of `x`, which are short enough that F64 arithmetic on them is exact. They
+// include its ends, a number between two half floats, and one that's beyond them all.
+fn members(x: Interval) -> List<F64> {
+  (lower, upper) = (number(x.lower()), number(x.upper()))
+  if lower == inf or upper == -inf { return [] }
+
+  inside = F64(F32(x.midpoint()))
+  [lower, upper, inside, 0.0, 1e6, -1e6].filter(a => a.is_finite() and lower <= a <= upper)
+}

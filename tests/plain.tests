@@ -1,0 +1,30 @@
+// A slow, plain version of the operations, written from the spec. It calls none of the package.
+
+import half { F16 }
+
+pub data Ends { lower: F32, upper: F32 }
+
+pub fn add(x: Ends, y: Ends) -> Ends { widened(at_corners(x, y, (a, b) => a + b)) }
+pub fn subtract(x: Ends, y: Ends) -> Ends { widened(at_corners(x, y, (a, b) => a - b)) }
+
+// A corner such as inf - inf has no value. The corners beside it reach as far as the members do.
+fn at_corners(x: Ends, y: Ends, f: fn(F32, F32) -> F32) -> List<F32> {
+  corners = [f(x.lower, y.lower), f(x.lower, y.upper), f(x.upper, y.lower), f(x.upper, y.upper)]
+  corners.filter(corner => not corner.is_nan())
+}
+
+// Rounds the least and greatest results to half floats, and takes their neighbours.
+fn widened(results: [F32]) -> Ends {
+  rounded = results.map(result => F16.from_f32(result).to_f32()).sorted()
+  below = halves.partition_point(x => x < rounded[0]) - 1
+  above = halves.partition_point(x => x <= rounded[rounded.size - 1])
+  Ends { lower: halves[max(below, 0)], upper: halves[min(above, halves.size - 1)] }
+}
+
+// Every half float but the NaNs, in order.
+const halves: List<F32> = list_halves()
+
+fn list_halves() -> List<F32> {
+  positive = List.filled_by(0x7c01, bits => F16.from_bits(u16(bits)).to_f32())
+  positive.reversed().map(x => -x) + positive
+}
