@@ -82,6 +82,26 @@ pub inline fn Interval.subtract(self, other: Interval) -> Interval {
   round_outward(a - d, b - c)
 }
 
+pub inline fn Interval.multiply(self, other: Interval) -> Interval {
+  (a, b) = @ends()
+  (c, d) = other.ends()
+  (ac, ad, bc, bd) = (product(a, c), product(a, d), product(b, c), product(b, d))
+  round_outward(lesser(lesser(ac, ad), lesser(bc, bd)), greater(greater(ac, ad), greater(bc, bd)))
+}
+
+// An infinite end stands for real numbers without a bound, and zero times any of those is zero.
+inline fn product(a: F32, b: F32) -> F32 {
+  result = a * b
+  if result.is_nan() { 0.0 } else { result }
+}
+
+// This is narrower than `x.multiply(x)` if `x` contains zero, since both factors are one number.
+pub inline fn Interval.square(self) -> Interval {
+  (a, b) = @ends()
+  (nearest, furthest) = (greater(greater(a, -b), 0.0), greater(-a, b))
+  round_outward(nearest * nearest, furthest * furthest)
+}
+
 // Rounds the ends to half floats, and moves each one step outward.
 //
 // One step is enough, although the ends have then been rounded twice. Every half float is also an

@@ -13,6 +13,15 @@ expect span(1.0, 1.0).subtract(span(1.0, 1.0)) == span(-tiny, tiny)
 expect span(65_504.0, 65_504.0).add(span(65_504.0, 65_504.0)) == span(65_504.0, inf)
 expect span(-65_504.0, -65_504.0).subtract(span(100.0, 100.0)) == span(-inf, -65_504.0)
 
+expect span(-2.0, 3.0).multiply(span(-5.0, 1.0)) == span(-15.0078125, 10.0078125)
+expect span(tiny, tiny).multiply(span(tiny, tiny)) == span(-tiny, tiny)
+expect span(0.0, 0.0).multiply(Interval.whole()) == span(-tiny, tiny)
+expect span(0.0, 1.0).multiply(span(1.0, inf)) == span(-tiny, inf)
+
+expect span(-3.0, 2.0).square() == span(-tiny, 9.0078125)
+expect span(-3.0, -2.0).square() == span(3.998046875, 9.0078125)
+expect span(256.0, 256.0).square() == span(65_504.0, inf)
+
 expect span(inf, inf).subtract(span(inf, inf)) == Interval.whole()
 expect span(inf, inf).add(span(-inf, -inf)) == Interval.whole()
 
@@ -25,6 +34,7 @@ test "every pair of intervals with awkward ends" {
   }
 
   for x in intervals {
+    check_one(x)
     for y in intervals { check_pair(x, y) }
   }
 }
@@ -33,6 +43,18 @@ test "random pairs of intervals" (seed: u64) {
   var rng = random.new(seed)
   for _ in 0..100 {
     check_pair(random_interval(edit rng), random_interval(edit rng))
+  }
+}
+
+test "random intervals" (seed: u64) {
+  var rng = random.new(seed)
+  for _ in 0..100 { check_one(random_interval(edit rng)) }
+}
+
+test "every half float as a point" {
+  for bits in 0..=0xffff {
+    x = number(F16.from_bits(u16(bits)))
+    if not x.is_nan() { check_one(span(x, x)) }
   }
 }
 
@@ -46,9 +68,15 @@ fn random_interval(edit rng: random.Rng) -> Interval {
   }
 }
 
+fn check_one(x: Interval) {
+  square = x.square()
+  expect ends(square) == plain.square(ends(x))
+  for a in members(x) { expect square.contains(a * a) }
+}
+
 fn check_pair(x: Interval, y: Interval) {
-  (sum, difference) = (x.add(y), x.subtract(y))
-  for result in [sum, difference] { expect ends(result).lower <= ends(result).upper }
+  (sum, difference, product) = (x.add(y), x.subtract(y), x.multiply(y))
+  for result in [sum, difference, product] { expect ends(result).lower <= ends(result).upper }
 
   // A lone infinity has no real members, so a valid interval is all that's promised.
   (xs, ys) = (members(x), members(y))
@@ -56,11 +84,13 @@ fn check_pair(x: Interval, y: Interval) {
 
   expect ends(sum) == plain.add(ends(x), ends(y))
   expect ends(difference) == plain.subtract(ends(x), ends(y))
+  expect ends(product) == plain.multiply(ends(x), ends(y))
 
   for a in xs {
     for b in ys {
       expect sum.contains(a + b)
       expect difference.contains(a - b)
+      expect product.contains(a * b)
     }
   }
 }

@@ -7,6 +7,16 @@ pub data Ends { lower: F32, upper: F32 }
 pub fn add(x: Ends, y: Ends) -> Ends { widened(at_corners(x, y, (a, b) => a + b)) }
 pub fn subtract(x: Ends, y: Ends) -> Ends { widened(at_corners(x, y, (a, b) => a - b)) }
 
+pub fn multiply(x: Ends, y: Ends) -> Ends {
+  widened(at_corners(x, y, (a, b) => if a == 0.0 or b == 0.0 { 0.0 } else { a * b }))
+}
+
+pub fn square(x: Ends) -> Ends {
+  var results: List<F32> = [x.lower * x.lower, x.upper * x.upper]
+  if x.lower <= 0.0 <= x.upper { results.push(0.0) }
+  widened(results)
+}
+
 // A corner such as inf - inf has no value. The corners beside it reach as far as the members do.
 fn at_corners(x: Ends, y: Ends, f: fn(F32, F32) -> F32) -> List<F32> {
   corners = [f(x.lower, y.lower), f(x.lower, y.upper), f(x.upper, y.lower), f(x.upper, y.upper)]
