@@ -95,6 +95,23 @@ inline fn product(a: F32, b: F32) -> F32 {
   if result.is_nan() { 0.0 } else { result }
 }
 
+// Returns the whole line if the divisor contains zero, even as an end.
+pub inline fn Interval.divide(self, divisor: Interval) -> Interval {
+  claim if divisor.contains(0.0) { result == Interval.whole() }
+
+  (a, b) = @ends()
+  (c, d) = divisor.ends()
+
+  // Negating both operands of a negative divisor leaves only the positive case.
+  sign = F32(1).copysign(c)
+  (low, high) = (lesser(a * sign, b * sign), greater(a * sign, b * sign))
+  (near, far) = (lesser(c.abs(), d.abs()), greater(c.abs(), d.abs()))
+
+  // Dividing by `far` may be inf / inf. It goes first, so that its NaN is passed over.
+  quotient = round_outward(lesser(low / far, low / near), greater(high / far, high / near))
+  if divisor.contains(0.0) { Interval.whole() } else { quotient }
+}
+
 // This is narrower than `x.multiply(x)` if `x` contains zero, since both factors are one number.
 pub inline fn Interval.square(self) -> Interval {
   (a, b) = @ends()

@@ -18,12 +18,22 @@ expect span(tiny, tiny).multiply(span(tiny, tiny)) == span(-tiny, tiny)
 expect span(0.0, 0.0).multiply(Interval.whole()) == span(-tiny, tiny)
 expect span(0.0, 1.0).multiply(span(1.0, inf)) == span(-tiny, inf)
 
+expect span(3.0, 6.0).divide(span(-2.0, -1.0)) == span(-6.00390625, -1.4990234375)
+expect span(1.0, inf).divide(span(1.0, inf)) == span(-tiny, inf)
+expect span(1.0, 1.0).divide(span(tiny, tiny)) == span(65_504.0, inf)
+
+test "dividing by an interval that contains zero gives the whole line" {
+  divisor = each(span(-1.0, 1.0), span(0.0, 1.0), span(-1.0, -0.0), span(0.0, 0.0))
+  expect each(span(1.0, 2.0), span(0.0, 0.0)).divide(divisor) == Interval.whole()
+}
+
 expect span(-3.0, 2.0).square() == span(-tiny, 9.0078125)
 expect span(-3.0, -2.0).square() == span(3.998046875, 9.0078125)
 expect span(256.0, 256.0).square() == span(65_504.0, inf)
 
 expect span(inf, inf).subtract(span(inf, inf)) == Interval.whole()
 expect span(inf, inf).add(span(-inf, -inf)) == Interval.whole()
+expect span(inf, inf).divide(span(inf, inf)) == Interval.whole()
 
 test "every pair of intervals with awkward ends" {
   sizes = [tiny, 2.0 * tiny, 1023.0 * tiny, 1024.0 * tiny, 1.0, 3.0, 256.0, 65_504.0, inf]
@@ -75,8 +85,10 @@ fn check_one(x: Interval) {
 }
 
 fn check_pair(x: Interval, y: Interval) {
-  (sum, difference, product) = (x.add(y), x.subtract(y), x.multiply(y))
-  for result in [sum, difference, product] { expect ends(result).lower <= ends(result).upper }
+  (sum, difference, product, quotient) = (x.add(y), x.subtract(y), x.multiply(y), x.divide(y))
+  for result in [sum, difference, product, quotient] {
+    expect ends(result).lower <= ends(result).upper
+  }
 
   // A lone infinity has no real members, so a valid interval is all that's promised.
   (xs, ys) = (members(x), members(y))
@@ -85,14 +97,22 @@ fn check_pair(x: Interval, y: Interval) {
   expect ends(sum) == plain.add(ends(x), ends(y))
   expect ends(difference) == plain.subtract(ends(x), ends(y))
   expect ends(product) == plain.multiply(ends(x), ends(y))
+  expect ends(quotient) == plain.divide(ends(x), ends(y))
 
   for a in xs {
     for b in ys {
       expect sum.contains(a + b)
       expect difference.contains(a - b)
       expect product.contains(a * b)
+      expect b == 0.0 or contains_quotient(quotient, a, b)
     }
   }
+}
+
+// Multiplies through by `b`, since a / b would be rounded.
+fn contains_quotient(x: Interval, a: F64, b: F64) -> Bool {
+  (lower, upper) = (number(x.lower()) * b, number(x.upper()) * b)
+  if b > 0.0 { lower <= a <= upper } else { upper <= a <= lower }
 }
 
 fn ends(x: Interval) -> Ends {

@@ -11,6 +11,14 @@ pub fn multiply(x: Ends, y: Ends) -> Ends {
   widened(at_corners(x, y, (a, b) => if a == 0.0 or b == 0.0 { 0.0 } else { a * b }))
 }
 
+pub fn divide(x: Ends, y: Ends) -> Ends {
+  if y.lower <= 0.0 <= y.upper {
+    return Ends { lower: -F32.infinity(), upper: F32.infinity() }
+  }
+
+  widened(at_corners(x, y, (a, b) => a / b))
+}
+
 pub fn square(x: Ends) -> Ends {
   var results: List<F32> = [x.lower * x.lower, x.upper * x.upper]
   if x.lower <= 0.0 <= x.upper { results.push(0.0) }
