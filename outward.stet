@@ -16,13 +16,14 @@ pub type Interval { lower_bits: u16, upper_bits: u16 }
 // A zero end is always the positive zero, so intervals with the same members are equal.
 Interval is Equal
 
-pub type Problem = not_a_number | reversed_ends
+pub type Problem = not_a_number | reversed_ends | no_real_root
 
 Problem is Shown {
   fn text(self) -> Text {
     match self {
       :not_a_number => "an interval can't be made from a NaN"
       :reversed_ends => "the lower end is above the upper end"
+      :no_real_root => "every member of the interval is negative, so none has a square root"
     }
   }
 }
@@ -117,6 +118,16 @@ pub inline fn Interval.square(self) -> Interval {
   (a, b) = @ends()
   (nearest, furthest) = (greater(greater(a, -b), 0.0), greater(-a, b))
   round_outward(nearest * nearest, furthest * furthest)
+}
+
+// Returns the roots of the members that aren't negative, and fails if there are none. Negative
+// members aren't refused, because widening gives them even to a sum of squares.
+pub inline fn Interval.sqrt(self) -> Interval fails Problem {
+  claim fails == (@upper().to_f32() < 0.0)
+
+  (a, b) = @ends()
+  if b < 0.0 { fail :no_real_root }
+  round_outward(greater(a, 0.0).sqrt(), b.sqrt())
 }
 
 // Rounds the ends to half floats, and moves each one step outward.

@@ -31,6 +31,12 @@ expect span(-3.0, 2.0).square() == span(-tiny, 9.0078125)
 expect span(-3.0, -2.0).square() == span(3.998046875, 9.0078125)
 expect span(256.0, 256.0).square() == span(65_504.0, inf)
 
+expect span(4.0, 9.0).sqrt() == span(1.9990234375, 3.001953125)
+expect span(-4.0, 9.0).sqrt() == span(-tiny, 3.001953125)
+expect span(-4.0, 0.0).sqrt() == span(-tiny, tiny)
+expect Interval.whole().sqrt() == span(-tiny, inf)
+expect span(-4.0, -tiny).sqrt() fails :no_real_root
+
 expect span(inf, inf).subtract(span(inf, inf)) == Interval.whole()
 expect span(inf, inf).add(span(-inf, -inf)) == Interval.whole()
 expect span(inf, inf).divide(span(inf, inf)) == Interval.whole()
@@ -82,6 +88,15 @@ fn check_one(x: Interval) {
   square = x.square()
   expect ends(square) == plain.square(ends(x))
   for a in members(x) { expect square.contains(a * a) }
+
+  if ends(x).upper < 0.0 {
+    expect x.sqrt() fails :no_real_root
+    return
+  }
+
+  root = x.sqrt()
+  expect ends(root) == plain.sqrt(ends(x))
+  for a in members(x) { expect a < 0.0 or contains_root(root, a) }
 }
 
 fn check_pair(x: Interval, y: Interval) {
@@ -113,6 +128,12 @@ fn check_pair(x: Interval, y: Interval) {
 fn contains_quotient(x: Interval, a: F64, b: F64) -> Bool {
   (lower, upper) = (number(x.lower()) * b, number(x.upper()) * b)
   if b > 0.0 { lower <= a <= upper } else { upper <= a <= lower }
+}
+
+// Squares the ends, since the root of `a` would be rounded.
+fn contains_root(x: Interval, a: F64) -> Bool {
+  (lower, upper) = (number(x.lower()), number(x.upper()))
+  (lower <= 0.0 or lower * lower <= a) and upper >= 0.0 and a <= upper * upper
 }
 
 fn ends(x: Interval) -> Ends {

@@ -25,6 +25,8 @@ pub fn square(x: Ends) -> Ends {
   widened(results)
 }
 
+pub fn sqrt(x: Ends) -> Ends { widened([max(x.lower, 0.0).sqrt(), x.upper.sqrt()]) }
+
 // A corner such as inf - inf has no value. The corners beside it reach as far as the members do.
 fn at_corners(x: Ends, y: Ends, f: fn(F32, F32) -> F32) -> List<F32> {
   corners = [f(x.lower, y.lower), f(x.lower, y.upper), f(x.upper, y.lower), f(x.upper, y.upper)]
