@@ -45,8 +45,34 @@ pub fn Interval.point(x: F16) -> Interval fails Problem {
   between(without_negative_zero(x), without_negative_zero(x))
 }
 
+// Returns the narrowest interval that contains `x`, which may be an F32. A literal such as 0.1 has
+// been rounded before it gets here, so use `parse` for the decimal itself.
+pub fn Interval.from_float(x: F64) -> Interval fails Problem {
+  if x.is_nan() { fail :not_a_number }
+  around(x)
+}
+
+fn around(x: F64) -> Interval {
+  nearest = without_negative_zero(F16.from_f64(x))
+  rounded = F64(nearest.to_f32())
+  between(
+    if rounded > x { steps.down(nearest) } else { nearest },
+    if rounded < x { steps.up(nearest) } else { nearest },
+  )
+}
+
 // Returns the interval that contains every number.
 pub inline fn Interval.whole() -> Interval { Interval { lower_bits: 0xfc00, upper_bits: 0x7c00 } }
+
+// Returns the narrowest interval that contains both this one and `other`.
+pub fn Interval.hull(self, other: Interval) -> Interval {
+  (a, b) = @ends()
+  (c, d) = other.ends()
+  between(
+    if a < c { @lower() } else { other.lower() },
+    if b > d { @upper() } else { other.upper() },
+  )
+}
 
 pub inline fn Interval.lower(self) -> F16 { F16.from_bits(@lower_bits) }
 pub inline fn Interval.upper(self) -> F16 { F16.from_bits(@upper_bits) }

@@ -30,6 +30,26 @@ test "the two zeros are the same end" {
   expect Interval.point(F16.from_bits(0x8000)) == span(0.0, 0.0)
 }
 
+test "a float gets the half floats on each side of it, unless it is one" {
+  for bits in 0..0x7c00 {
+    (low, high) = (number(F16.from_bits(u16(bits))), number(F16.from_bits(u16(bits + 1))))
+    expect Interval.from_float(low) == span(low, low)
+    expect Interval.from_float(-low) == span(-low, -low)
+    for x in [low.nextafter(inf), min((low + high) / 2.0, 65_520.0), high.nextafter(0.0)] {
+      expect Interval.from_float(x) == span(low, high)
+      expect Interval.from_float(-x) == span(-high, -low)
+    }
+  }
+}
+
+expect Interval.from_float(F32(0.1)) == span(0.0999755859375, 0.10003662109375)
+expect Interval.from_float(inf) == span(inf, inf)
+expect Interval.from_float(F64.nan()) fails :not_a_number
+
+expect span(1.0, 2.0).hull(span(4.0, inf)) == span(1.0, inf)
+expect span(4.0, 5.0).hull(span(-2.0, -1.0)) == span(-2.0, 5.0)
+expect span(-9.0, 9.0).hull(span(0.0, 1.0)) == span(-9.0, 9.0)
+
 expect Interval.whole() == span(-inf, inf)
 expect not Interval.whole().contains(F64.nan())
 
