@@ -3,6 +3,7 @@
 pub module
 
 import half { F16 }
+import ./decimals
 import ./steps
 
 // The numbers from one half float to another, including both. An infinite end means that there's
@@ -16,12 +17,13 @@ pub type Interval { lower_bits: u16, upper_bits: u16 }
 // A zero end is always the positive zero, so intervals with the same members are equal.
 Interval is Equal
 
-pub type Problem = not_a_number | reversed_ends | no_real_root
+pub type Problem = not_a_number | not_a_decimal | reversed_ends | no_real_root
 
 Problem is Shown {
   fn text(self) -> Text {
     match self {
       :not_a_number => "an interval can't be made from a NaN"
+      :not_a_decimal => "the text isn't a decimal number, such as -1.25 or 3e-4"
       :reversed_ends => "the lower end is above the upper end"
       :no_real_root => "every member of the interval is negative, so none has a square root"
     }
@@ -50,6 +52,12 @@ pub fn Interval.point(x: F16) -> Interval fails Problem {
 pub fn Interval.from_float(x: F64) -> Interval fails Problem {
   if x.is_nan() { fail :not_a_number }
   around(x)
+}
+
+// Returns the narrowest interval that contains the exact value of a decimal, such as "0.1", "-3" or
+// "6.1e-5". It may have any number of digits.
+pub fn Interval.parse(text: Str) -> Interval fails Problem {
+  around(decimals.proxy_for_text(text) else fail :not_a_decimal)
 }
 
 fn around(x: F64) -> Interval {

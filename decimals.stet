@@ -1,0 +1,80 @@
+// Places an exact decimal among the half floats.
+//
+// Rounding a decimal to an F64 would lose its place: 1.00000000000000000001 would become 1. So this
+// module works in integers, and returns a *proxy*, which is an F64 that compares with every half
+// float just as the decimal does.
+
+// Every finite half float is a multiple of 2^-24, and so of 10^-24, and is less than 10^5.
+const binary_places = 24
+const places = 24
+const whole_digits = 5
+
+const beyond_every_half = 100_000.0
+
+// No text is long enough for its digits to make up for an exponent this large.
+const huge_exponent = 1 << 58
+
+// 10^0 to 10^29.
+const powers_of_ten: List<i128> = list_powers_of_ten()
+
+fn list_powers_of_ten() -> List<i128> {
+  var powers: List<i128> = [1]
+  for at in 0..whole_digits + places { powers.push(powers[at] * 10) }
+  powers
+}
+
+// Reads a number such as "-12.5", ".5" or "6e-8", with any number of digits. Returns none if the
+// text isn't one.
+pub fn proxy_for_text(text: [u8]) -> F64? {
+  (is_negative, unsigned) = split_sign(text)
+  (mantissa, exponent_text) = unsigned.cut(if unsigned.has('E') { 'E' } else { 'e' })
+  exponent = if exponent_text is some(written) { try read_exponent(written) } else { 0 }
+  (whole, after_point) = mantissa.cut('.')
+  digits = concat([whole, after_point else ""])
+  if not is_digits(digits) { return none }
+
+  size = proxy_for_digits(digits, whole.size + exponent)
+  if is_negative { -size } else { size }
+}
+
+// The decimal point comes after `point` digits, which may be outside the ones that are given.
+fn proxy_for_digits(digits: [u8], point: Int) -> F64 {
+  // These count in the first place that's finer than any half float needs. All that matters from
+  // that place on is whether there's a digit that isn't 0, so a single 1 stands for them all.
+  var total: i128 = 0, rest: i128 = 0
+  for at, digit in digits {
+    if digit == '0' { continue }
+    power = point - at + places
+    if power > whole_digits + places { return beyond_every_half }
+    if power > 0 { total += powers_of_ten[power] * (digit - '0') } else { rest = 1 }
+  }
+
+  proxy_for_fraction(total + rest, powers_of_ten[places + 1])
+}
+
+// Returns the fraction itself if it's a multiple of 2^-24, and otherwise the number halfway between
+// the multiples on each side. An F64 holds that exactly, until far beyond the largest half float.
+fn proxy_for_fraction(numerator: i128, denominator: i128) -> F64 {
+  require numerator >= 0, denominator > 0
+
+  scaled = numerator << binary_places
+  multiples = F64(scaled / denominator) + if scaled % denominator == 0 { 0.0 } else { 0.5 }
+  multiples / F64(1 << binary_places)
+}
+
+fn read_exponent(text: [u8]) -> Int? {
+  (is_negative, digits) = split_sign(text)
+  if not is_digits(digits) { return none }
+
+  var size = 0
+  for digit in digits { size = min(size * 10 + (digit - '0'), huge_exponent) }
+  if is_negative { -size } else { size }
+}
+
+// Returns whether there's a minus sign, and the text after any sign.
+fn split_sign(text: [u8]) -> (Bool, [u8]) {
+  if text.strip_prefix("-") is some(rest) { return (true, rest) }
+  (false, text.strip_prefix("+") else text)
+}
+
+fn is_digits(text: [u8]) -> Bool { not text.is_empty() and text.all(byte => byte.is_digit()) }

@@ -1,0 +1,64 @@
+import half { F16 }
+import outward { Interval }
+import ./helpers { inf, number, span, tiny }
+
+expect Interval.parse("0.1") == span(0.0999755859375, 0.10003662109375)
+expect Interval.parse("-2049") == span(-2050.0, -2048.0)
+expect Interval.parse("1.00000000000000000001") == span(1.0, 1.0009765625)
+
+test "there are many ways to write one number" {
+  text = each("0.5", ".5", "+0.50", "000.5", "5e-1", "5.E-01", "0.005e+2", "500000000000e-12")
+  expect Interval.parse(text) == span(0.5, 0.5)
+}
+
+test "zero is zero, whatever its sign and exponent" {
+  text = each("0", "-0", "0.", "-.000", "0e99999999999999999999999")
+  expect Interval.parse(text) == span(0.0, 0.0)
+}
+
+test "a number that's too large or too small for a half float is still enclosed" {
+  large = each("65504.1", "99999", "100000", "1e400", "1e99999999999999999999999")
+  expect Interval.parse(large) == span(65_504.0, inf)
+  expect Interval.parse("-{large}") == span(-inf, -65_504.0)
+
+  small = each("5e-8", "1e-24", "1e-25", "1e-400", "1e-99999999999999999999999")
+  expect Interval.parse(small) == span(0.0, tiny)
+  expect Interval.parse("-{small}") == span(-tiny, 0.0)
+}
+
+test "an exponent can make up for a long run of zeros" {
+  zeros = "0".repeat(10_000)
+  expect Interval.parse("3{zeros}e-10000") == span(3.0, 3.0)
+  expect Interval.parse("0.{zeros}3e10001") == span(3.0, 3.0)
+}
+
+test "other text is refused" {
+  text = each("", "-", ".", "e5", "1e", "1e+", "1e1.5", "1e2E3", "1.2.3", "--1", "-+1", " 1", "1,5")
+  expect Interval.parse(text) fails :not_a_decimal
+}
+
+expect Interval.parse(each("NaN", "inf", "Infinity", "0x10", "9e9x")) fails :not_a_decimal
+
+test "every half float is told apart from the decimals just beside it" {
+  for bits in 1..0x7c00 {
+    [below, x, above] = [bits - 1, bits, bits + 1].map(n => number(F16.from_bits(u16(n))))
+      else panic("three numbers were mapped")
+    digits = x.to_fixed(30)
+    expect Interval.parse(digits) == span(x, x)
+    expect Interval.parse("{digits}1") == span(x, above)
+    expect Interval.parse("-{digits}1") == span(-above, -x)
+    expect Interval.parse(just_below(digits)) == span(below, x)
+  }
+}
+
+// Subtracts 1 from the last place.
+fn just_below(digits: Str) -> Text {
+  at = digits.bytes.find_last_where(digit => digit is '1'..='9') else panic("it's above zero")
+  "{digits[..at]}{digits[at] - '1'}{digits[at + 1..].replace("0", "9")}"
+}
+
+// With so few digits, rounding to an F64 can't carry a decimal onto a half float.
+test "a short decimal gets the same interval as its F64" (digits: i32, exponent: u8) {
+  text = "{digits}e{Int(exponent % 24) - 18}"
+  expect Interval.parse(text) == Interval.from_float(text.to_float() else panic("it's a number"))
+}
