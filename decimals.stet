@@ -37,6 +37,12 @@ pub fn proxy_for_text(text: [u8]) -> F64? {
   if is_negative { -size } else { size }
 }
 
+// The number is `units` / 10^`unit_places`.
+pub fn proxy_for_units(units: Int, unit_places: Int) -> F64 {
+  size = proxy_for_fraction(max(i128(units), -i128(units)), powers_of_ten[unit_places])
+  if units < 0 { -size } else { size }
+}
+
 // The decimal point comes after `point` digits, which may be outside the ones that are given.
 fn proxy_for_digits(digits: [u8], point: Int) -> F64 {
   // These count in the first place that's finer than any half float needs. All that matters from

@@ -60,6 +60,11 @@ pub fn Interval.parse(text: Str) -> Interval fails Problem {
   around(decimals.proxy_for_text(text) else fail :not_a_decimal)
 }
 
+// Returns the narrowest interval that contains a value of any Decimal type.
+pub fn Interval.from_decimal<D: Decimal>(x: D) -> Interval {
+  around(decimals.proxy_for_units(x.units, D.places))
+}
+
 fn around(x: F64) -> Interval {
   nearest = without_negative_zero(F16.from_f64(x))
   rounded = F64(nearest.to_f32())

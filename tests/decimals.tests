@@ -62,3 +62,18 @@ test "a short decimal gets the same interval as its F64" (digits: i32, exponent:
   text = "{digits}e{Int(exponent % 24) - 18}"
   expect Interval.parse(text) == Interval.from_float(text.to_float() else panic("it's a number"))
 }
+
+type Whole = Decimal(0)
+type Volts = Decimal(3)
+type Finest = Decimal(18)
+
+expect Interval.from_decimal(Volts(3.3)) == span(3.298828125, 3.30078125)
+expect Interval.from_decimal(Volts(-0.125)) == span(-0.125, -0.125)
+expect Interval.from_decimal(Finest(1.000000000000000001)) == span(1.0, 1.0009765625)
+expect Interval.from_decimal(Whole.units(Int.min_value())) == span(-inf, -65_504.0)
+
+test "a Decimal gets the same interval as its text" (units: Int) {
+  expect Interval.from_decimal(Whole.units(units)) == Interval.parse("{units}")
+  expect Interval.from_decimal(Volts.units(units)) == Interval.parse("{units}e-3")
+  expect Interval.from_decimal(Finest.units(units)) == Interval.parse("{units}e-18")
+}
