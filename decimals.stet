@@ -39,6 +39,8 @@ pub fn proxy_for_text(text: [u8]) -> F64? {
 
 // The number is `units` / 10^`unit_places`.
 pub fn proxy_for_units(units: Int, unit_places: Int) -> F64 {
+  require 0 <= unit_places <= 18
+
   size = proxy_for_fraction(max(i128(units), -i128(units)), powers_of_ten[unit_places])
   if units < 0 { -size } else { size }
 }

@@ -202,7 +202,12 @@ fn exact_text(x: F16) -> Text {
 
   // A half float is a multiple of 2^-24, so it has at most 24 places.
   var digits = F64(x.to_f32()).to_fixed(24)
-  while digits.ends_with("0") { _ = digits.pop() }
+  while digits.ends_with("0") {
+    decreases digits.size
+
+    _ = digits.pop()
+  }
+
   digits.trim_suffix(".")
 }
 
