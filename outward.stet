@@ -201,14 +201,9 @@ fn exact_text(x: F16) -> Text {
   if not x.to_f32().is_finite() { return "{x}" }
 
   // A half float is a multiple of 2^-24, so it has at most 24 places.
-  var digits = F64(x.to_f32()).to_fixed(24)
-  while digits.ends_with("0") {
-    decreases digits.size
-
-    _ = digits.pop()
-  }
-
-  digits.trim_suffix(".")
+  digits = F64(x.to_f32()).to_fixed(24)
+  last = digits.bytes.find_last_where(byte => byte != '0') else panic("there's always a point")
+  digits.first_bytes(last + 1).trim_suffix(".")
 }
 
 inline fn between(lower: F16, upper: F16) -> Interval {
