@@ -14,3 +14,11 @@
 5. An interval made from a decimal contains the number that I wrote, however many digits it has.
 6. Dividing by an interval that contains zero gives the whole line.
 7. An operation gives away no more than it has to by the spec: each end is one step from the rounded result.
+
+## Other rules
+- A zero end is always the positive zero, and so is a step that lands on zero.
+- Stepping a NaN leaves it as it is.
+- An infinite end stands for real numbers without a bound, so zero times the whole line is a step either side of zero.
+- `contains` is true of an infinite end, and never of a NaN.
+- A decimal may have a sign, a point with digits on either side, and an `e` or `E` exponent. Spaces, commas and words such as `inf` are refused. One beyond 65,504 gets [65504, inf].
+- An interval with equal ends has a width of 0, even if they're infinite.
