@@ -2,7 +2,8 @@ import half { F16 }
 import outward { Interval }
 import random
 import ./helpers { inf, number, span, tiny }
-import ./plain { Ends }
+import ./plain
+import ./samples { awkward_intervals, ends, random_interval }
 
 // Each end moves one step, even if the result was exact.
 expect span(1.0, 2.0).add(span(3.0, 4.0)) == span(3.998046875, 6.00390625)
@@ -42,13 +43,7 @@ expect span(inf, inf).add(span(-inf, -inf)) == Interval.whole()
 expect span(inf, inf).divide(span(inf, inf)) == Interval.whole()
 
 test "every pair of intervals with awkward ends" {
-  sizes = [tiny, 2.0 * tiny, 1023.0 * tiny, 1024.0 * tiny, 1.0, 3.0, 256.0, 65_504.0, inf]
-  ends = sizes.reversed().map(size => -size) + [0.0] + sizes
-  var intervals = List<Interval>()
-  for at, lower in ends {
-    for upper in ends[at..] { intervals.push(span(lower, upper)) }
-  }
-
+  intervals = awkward_intervals()
   for x in intervals {
     check_one(x)
     for y in intervals { check_pair(x, y) }
@@ -71,16 +66,6 @@ test "every half float as a point" {
   for bits in 0..=0xffff {
     x = number(F16.from_bits(u16(bits)))
     if not x.is_nan() { check_one(span(x, x)) }
-  }
-}
-
-// Half of them are a few steps wide, and the rest have unrelated ends.
-fn random_interval(edit rng: random.Rng) -> Interval {
-  loop {
-    first = rng.below(0x10000)
-    second = if rng.below(2) == 0 { first ^ rng.below(8) } else { rng.below(0x10000) }
-    (a, b) = (number(F16.from_bits(u16(first))), number(F16.from_bits(u16(second))))
-    if not a.is_nan() and not b.is_nan() { return span(min(a, b), max(a, b)) }
   }
 }
 
@@ -134,10 +119,6 @@ fn contains_quotient(x: Interval, a: F64, b: F64) -> Bool {
 fn contains_root(x: Interval, a: F64) -> Bool {
   (lower, upper) = (number(x.lower()), number(x.upper()))
   (lower <= 0.0 or lower * lower <= a) and upper >= 0.0 and a <= upper * upper
-}
-
-fn ends(x: Interval) -> Ends {
-  Ends { lower: x.lower().to_f32(), upper: x.upper().to_f32() }
 }
 
 // Some real members of `x`, which are short enough that F64 arithmetic on them is exact. They

@@ -1,0 +1,37 @@
+// Intervals for the tests and for vector_loops.stet to try.
+
+import half { F16 }
+import outward { Interval }
+import random
+import ./plain { Ends }
+
+// Every interval whose ends are zero, infinite, or at an edge of the subnormals or of overflow.
+pub fn awkward_intervals() -> List<Interval> {
+  // The first three subnormals and the last, the first normal number, 1, 3, 256, 65,504, infinity.
+  sizes: List<u16> = [1, 2, 3, 0x03ff, 0x0400, 0x3c00, 0x4200, 0x5c00, 0x7bff, 0x7c00]
+  patterns = sizes.reversed().map(size => size | 0x8000) + [0] + sizes
+
+  var intervals = List<Interval>()
+  for at, lower in patterns {
+    for upper in patterns[at..] {
+      intervals.push(Interval.new(F16.from_bits(lower), F16.from_bits(upper)))
+    }
+  }
+
+  intervals
+}
+
+// Half of them are a few steps wide, and the rest have unrelated ends.
+pub fn random_interval(edit rng: random.Rng) -> Interval {
+  loop {
+    first = rng.below(0x10000)
+    second = if rng.below(2) == 0 { first ^ rng.below(8) } else { rng.below(0x10000) }
+    (a, b) = (F16.from_bits(u16(first)), F16.from_bits(u16(second)))
+    if a.to_f32() <= b.to_f32() { return Interval.new(a, b) }
+    if b.to_f32() <= a.to_f32() { return Interval.new(b, a) }
+  }
+}
+
+pub fn ends(x: Interval) -> Ends {
+  Ends { lower: x.lower().to_f32(), upper: x.upper().to_f32() }
+}
