@@ -42,7 +42,12 @@ pub fn Interval.point(x: F16) -> Interval fails Problem {
   claim fails == steps.is_nan(x)
   claim if succeeds { result.lower() == result.upper() }
   claim if succeeds { steps.value(result.lower()) == steps.value(x) }
+  claim if succeeds {
+    every y: F64 { result.contains(y) == (y == F64(x.to_f32())) }
+  }
 
+  proof steps.value_orders_floats(x, without_negative_zero(x))
+  proof steps.value_orders_floats(without_negative_zero(x), x)
   if steps.is_nan(x) { fail :not_a_number }
   between(without_negative_zero(x), without_negative_zero(x))
 }

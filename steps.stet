@@ -10,6 +10,8 @@ must not panic
 
 import half { F16 }
 
+part proofs/step_lemmas
+
 const sign_bit = 0x8000
 const magnitude_mask = 0x7fff
 const infinity_rank = 0x7c00
@@ -18,9 +20,11 @@ const infinity_rank = 0x7c00
 pub inline fn up(x: F16) -> F16 {
   claim if is_nan(x) { result == x } else { not is_nan(result) and value(result) >= value(x) }
   claim if not is_nan(x) and x.bits() != 0x7c00 { are_neighbours(x, result) }
+  claim if not x.to_f32().is_nan() { result.to_f32() >= x.to_f32() }
   claim if x.bits() == 0x7bff { result.bits() == 0x7c00 }  // From 65,504 to infinity.
 
   proof adjacent_ranks_are_neighbours(x, number_up(x))
+  proof value_orders_floats(number_up(x), x)
   if is_nan(x) { x } else { number_up(x) }
 }
 
@@ -28,9 +32,11 @@ pub inline fn up(x: F16) -> F16 {
 pub inline fn down(x: F16) -> F16 {
   claim if is_nan(x) { result == x } else { not is_nan(result) and value(result) <= value(x) }
   claim if not is_nan(x) and x.bits() != 0xfc00 { are_neighbours(result, x) }
+  claim if not x.to_f32().is_nan() { result.to_f32() <= x.to_f32() }
   claim if x.bits() == 0xfbff { result.bits() == 0xfc00 }  // From -65,504 to negative infinity.
 
   proof adjacent_ranks_are_neighbours(number_down(x), x)
+  proof value_orders_floats(x, number_down(x))
   if is_nan(x) { x } else { number_down(x) }
 }
 
@@ -67,18 +73,26 @@ pub spec fn are_neighbours(low: F16, high: F16) -> Bool {
     and every bits: u16 { not (value(low) < value(F16.from_bits(bits)) < value(high)) }
 }
 
-proof fn rank_orders_values(a: F16, b: F16) {
-  claim (rank(a) < rank(b)) == (value(a) < value(b)) by bits
+// `to_f32` gives the number that `value` does, so a claim about one is a claim about the other.
+pub proof fn to_f32_is_value(x: F16) {
+  claim to_f32_agrees(x)
+
+  block_agrees(Int(x.bits()) / 4096)
+  prove to_f32_agrees(F16.from_bits(u16(Int(x.bits()) / 4096 * 4096 + Int(x.bits()) % 4096)))
 }
 
-proof fn adjacent_ranks_are_neighbours(low: F16, high: F16) {
-  claim if rank(high) == rank(low) + 1 { are_neighbours(low, high) }
+pub spec fn to_f32_agrees(x: F16) -> Bool {
+  number = x.to_f32()
+  if is_nan(x) { return number.is_nan() }
+  if x.bits() == 0x7c00 { return number == F32.infinity() }
+  if x.bits() == 0xfc00 { return number == -F32.infinity() }
+  is_scaled(number, value(x))
+}
 
-  rank_orders_values(low, high)
-  prove every bits: u16 {
-    if value(low) < value(F16.from_bits(bits)) < value(high) { rank(low) + 1 < rank(high) }
-  } by {
-    rank_orders_values(low, F16.from_bits(bits))
-    rank_orders_values(F16.from_bits(bits), high)
-  }
+// Whether `number` is `units` times 2^-24, within the range of the finite half floats. Neither side
+// of the equation is rounded.
+pub spec fn is_scaled(number: F32, units: Int) -> Bool {
+  -65_504.0 <= number <= 65_504.0
+    and -(65_504 << 24) <= units <= 65_504 << 24
+    and F64(number) == F64(units) / 16_777_216.0
 }

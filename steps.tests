@@ -25,7 +25,6 @@ test stepped_down {
   0x7c00 => 0x7bff
 }
 
-// The claims go by IEEE 754's definition of a bit pattern. This goes by what `to_f32` makes of it.
 test "every half float steps to its neighbour in a sorted list of them all" {
   var numbers = List<F16>()
   for bits in 0..=0xffff {
