@@ -1,15 +1,17 @@
 // Places an exact decimal among the half floats.
 //
 // Rounding a decimal to an F64 would lose its place: 1.00000000000000000001 would become 1. So this
-// module works in integers, and returns a *proxy*, which is an F64 that compares with every half
-// float just as the decimal does.
+// module works in integers, and returns a *proxy*, which is a short number that compares with every
+// half float just as the decimal does.
 
 // Every finite half float is a multiple of 2^-24, and so of 10^-24, and is less than 10^5.
 const binary_places = 24
 const places = 24
 const whole_digits = 5
 
-const beyond_every_half = 100_000.0
+// A proxy counts in units of 2^-25, so the half floats are even and an odd one lies between two.
+pub type Proxy = Int where -beyond_every_half <= it <= beyond_every_half
+const beyond_every_half = 100_000 << (binary_places + 1)
 
 // No text is long enough for its digits to make up for an exponent this large.
 const huge_exponent = 1 << 58
@@ -25,7 +27,7 @@ fn list_powers_of_ten() -> List<i128> {
 
 // Reads a number such as "-12.5", ".5" or "6e-8", with any number of digits. Returns none if the
 // text isn't one.
-pub fn proxy_for_text(text: [u8]) -> F64? {
+pub fn proxy_for_text(text: [u8]) -> Proxy? {
   (is_negative, unsigned) = split_sign(text)
   (mantissa, exponent_text) = unsigned.cut(if unsigned.has('E') { 'E' } else { 'e' })
   exponent = if exponent_text is some(written) { try read_exponent(written) } else { 0 }
@@ -38,7 +40,7 @@ pub fn proxy_for_text(text: [u8]) -> F64? {
 }
 
 // The number is `units` / 10^`unit_places`.
-pub fn proxy_for_units(units: Int, unit_places: Int) -> F64 {
+pub fn proxy_for_units(units: Int, unit_places: Int) -> Proxy {
   require 0 <= unit_places <= 18
 
   size = proxy_for_fraction(max(i128(units), -i128(units)), powers_of_ten[unit_places])
@@ -46,7 +48,7 @@ pub fn proxy_for_units(units: Int, unit_places: Int) -> F64 {
 }
 
 // The decimal point comes after `point` digits, which may be outside the ones that are given.
-fn proxy_for_digits(digits: [u8], point: Int) -> F64 {
+fn proxy_for_digits(digits: [u8], point: Int) -> Proxy {
   // These count in the first place that's finer than any half float needs. All that matters from
   // that place on is whether there's a digit that isn't 0, so a single 1 stands for them all.
   var total: i128 = 0, rest: i128 = 0
@@ -61,13 +63,13 @@ fn proxy_for_digits(digits: [u8], point: Int) -> F64 {
 }
 
 // Returns the fraction itself if it's a multiple of 2^-24, and otherwise the number halfway between
-// the multiples on each side. An F64 holds that exactly, until far beyond the largest half float.
-fn proxy_for_fraction(numerator: i128, denominator: i128) -> F64 {
+// the multiples on each side.
+fn proxy_for_fraction(numerator: i128, denominator: i128) -> Proxy {
   require numerator >= 0, denominator > 0
 
   scaled = numerator << binary_places
-  multiples = F64(scaled / denominator) + if scaled % denominator == 0 { 0.0 } else { 0.5 }
-  multiples / F64(1 << binary_places)
+  proxy = scaled / denominator * 2 + if scaled % denominator == 0 { 0 } else { 1 }
+  Int(min(proxy, beyond_every_half))
 }
 
 fn read_exponent(text: [u8]) -> Int? {

@@ -6,16 +6,30 @@ import half { F16 }
 import ./decimals
 import ./steps
 
+part proofs/interval_lemmas
+
+const negative_zero = 0x8000
+
 // The numbers from one half float to another, including both. An infinite end means that there's
 // no bound on that side.
 //
 // The ends are kept as bits because a loop over records of plain numbers can be vectorized, and one
-// over records of F16s can't. A comparison with a NaN is false, so the `where` rules those out too.
+// over records of F16s can't.
 pub type Interval { lower_bits: u16, upper_bits: u16 }
-  where F32.from_half_bits(lower_bits) <= F32.from_half_bits(upper_bits)
+  // The ends are in order. A comparison with a NaN is false, so neither is one.
+  claim F32.from_half_bits(@lower_bits) <= F32.from_half_bits(@upper_bits)
+  // A zero end is the positive zero, since `==` compares the bits.
+  claim @lower_bits != negative_zero and @upper_bits != negative_zero
 
-// A zero end is always the positive zero, so intervals with the same members are equal.
 Interval is Equal
+
+pub proof fn equal_ends_make_equal_intervals(x: Interval, y: Interval) {
+  claim (x == y)
+    == (x.lower().to_f32() == y.lower().to_f32() and x.upper().to_f32() == y.upper().to_f32())
+
+  steps.equal_floats_have_equal_bits(x.lower(), y.lower())
+  steps.equal_floats_have_equal_bits(x.upper(), y.upper())
+}
 
 pub type Problem = not_a_number | not_a_decimal | reversed_ends | no_real_root
 
@@ -46,8 +60,6 @@ pub fn Interval.point(x: F16) -> Interval fails Problem {
     every y: F64 { result.contains(y) == (y == F64(x.to_f32())) }
   }
 
-  proof steps.value_orders_floats(x, without_negative_zero(x))
-  proof steps.value_orders_floats(without_negative_zero(x), x)
   if steps.is_nan(x) { fail :not_a_number }
   between(without_negative_zero(x), without_negative_zero(x))
 }
@@ -62,16 +74,21 @@ pub fn Interval.from_float(x: F64) -> Interval fails Problem {
 // Returns the narrowest interval that contains the exact value of a decimal, such as "0.1", "-3" or
 // "6.1e-5". It may have any number of digits.
 pub fn Interval.parse(text: Str) -> Interval fails Problem {
-  around(decimals.proxy_for_text(text) else fail :not_a_decimal)
+  around_proxy(decimals.proxy_for_text(text) else fail :not_a_decimal)
 }
 
 // Returns the narrowest interval that contains a value of any Decimal type.
 pub fn Interval.from_decimal<D: Decimal>(x: D) -> Interval {
-  around(decimals.proxy_for_units(x.units, D.places))
+  around_proxy(decimals.proxy_for_units(x.units, D.places))
 }
 
+fn around_proxy(proxy: decimals.Proxy) -> Interval { around(F64(proxy) / F64(1 << 25)) }
+
 fn around(x: F64) -> Interval {
-  nearest = without_negative_zero(F16.from_f64(x))
+  proved require not x.is_nan()
+
+  nearest = without_negative_zero(F16.from_f32(F32(x)))
+  proof steps.rounding_keeps_order(F32(x), F32(x))
   rounded = F64(nearest.to_f32())
   between(
     if rounded > x { steps.down(nearest) } else { nearest },
@@ -118,12 +135,14 @@ pub fn Interval.midpoint(self) -> F64 {
 pub inline fn Interval.add(self, other: Interval) -> Interval {
   (a, b) = @ends()
   (c, d) = other.ends()
+  proof sums_keep_order(a, b, c, d)
   round_outward(a + c, b + d)
 }
 
 pub inline fn Interval.subtract(self, other: Interval) -> Interval {
   (a, b) = @ends()
   (c, d) = other.ends()
+  proof sums_keep_order(a, b, c, d)
   round_outward(a - d, b - c)
 }
 
@@ -171,6 +190,7 @@ pub inline fn Interval.sqrt(self) -> Interval fails Problem {
 
   (a, b) = @ends()
   if b < 0.0 { fail :no_real_root }
+  proof roots_keep_order(greater(a, 0.0), b)
   round_outward(greater(a, 0.0).sqrt(), b.sqrt())
 }
 
@@ -182,10 +202,18 @@ pub inline fn Interval.sqrt(self) -> Interval fails Problem {
 //
 // An end is only NaN if an operand is a lone infinity, as in inf - inf. That side gets no bound.
 inline fn round_outward(lower: F32, upper: F32) -> Interval {
-  between(
-    steps.number_down(F16.from_f32(greater(lower, -F32.infinity()))),
-    steps.number_up(F16.from_f32(lesser(upper, F32.infinity()))),
-  )
+  proved require not (lower > upper)
+
+  (least, greatest) = (greater(lower, -F32.infinity()), lesser(upper, F32.infinity()))
+  low = steps.number_down(F16.from_f32(least))
+  high = steps.number_up(F16.from_f32(greatest))
+  proof {
+    steps.a_step_down_is_clear(least)
+    steps.a_step_up_is_clear(greatest)
+    steps.clear_ends_are_in_order(low, least, greatest, high)
+  }
+
+  between(low, high)
 }
 
 // Unlike `min` and `max`, these take one instruction, and return `b` if `a` is a NaN.
@@ -212,11 +240,24 @@ fn exact_text(x: F16) -> Text {
 }
 
 inline fn between(lower: F16, upper: F16) -> Interval {
+  proved require lower.to_f32() <= upper.to_f32()
+  proved require lower.bits() != negative_zero and upper.bits() != negative_zero
+
   Interval { lower_bits: lower.bits(), upper_bits: upper.bits() }
 }
 
-inline fn Interval.ends(self) -> (F32, F32) { (@lower().to_f32(), @upper().to_f32()) }
+inline fn Interval.ends(self) -> (F32, F32) {
+  claim is_in_range(result.0) and is_in_range(result.1)
+
+  proof steps.to_f32_is_value(@lower())
+  proof steps.to_f32_is_value(@upper())
+  (@lower().to_f32(), @upper().to_f32())
+}
 
 inline fn without_negative_zero(x: F16) -> F16 {
-  if x.bits() == 0x8000 { F16.from_bits(0) } else { x }
+  claim result.bits() != negative_zero and steps.value(result) == steps.value(x)
+  claim if steps.is_nan(x) { result == x } else { result.to_f32() == x.to_f32() }
+
+  proof steps.to_f32_is_value(x)
+  if x.bits() == negative_zero { F16.from_bits(0) } else { x }
 }

@@ -10,7 +10,7 @@ must not panic
 
 import half { F16 }
 
-part proofs/step_lemmas
+part proofs/step_lemmas, proofs/rounding_lemmas
 
 const sign_bit = 0x8000
 const magnitude_mask = 0x7fff

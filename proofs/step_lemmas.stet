@@ -25,7 +25,7 @@ proof fn block_agrees(block: Int) {
   claim every at in 0..4096 { to_f32_agrees(F16.from_bits(u16(block * 4096 + at))) }
 }
 
-pub proof fn value_orders_floats(a: F16, b: F16) {
+internal proof fn value_orders_floats(a: F16, b: F16) {
   claim is_nan(a) == a.to_f32().is_nan() and is_nan(b) == b.to_f32().is_nan()
   claim if not is_nan(a) and not is_nan(b) { (value(a) < value(b)) == (a.to_f32() < b.to_f32()) }
 
@@ -34,6 +34,16 @@ pub proof fn value_orders_floats(a: F16, b: F16) {
   if is_finite(a) and is_finite(b) {
     scaling_keeps_order(a.to_f32(), b.to_f32(), value(a), value(b))
   }
+}
+
+internal proof fn equal_floats_have_equal_bits(a: F16, b: F16) {
+  require a.bits() != sign_bit, b.bits() != sign_bit
+  claim if a.to_f32() == b.to_f32() { a.bits() == b.bits() }
+
+  value_orders_floats(a, b)
+  value_orders_floats(b, a)
+  rank_orders_values(a, b)
+  rank_orders_values(b, a)
 }
 
 spec fn is_finite(x: F16) -> Bool { (x.bits() & magnitude_mask) < infinity_rank }
