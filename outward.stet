@@ -4,6 +4,8 @@ pub module
 
 import half { F16 }
 import ./decimals
+import ./exact { Bound, Fraction, bound_of }
+import ./proofs/float_errors { End, end_of, is_between }
 import ./steps
 
 part proofs/interval_lemmas
@@ -29,6 +31,11 @@ pub proof fn equal_ends_make_equal_intervals(x: Interval, y: Interval) {
 
   steps.equal_floats_have_equal_bits(x.lower(), y.lower())
   steps.equal_floats_have_equal_bits(x.upper(), y.upper())
+}
+
+// Whether `x` is a member. It's `contains` for a number that needn't fit in a float.
+pub spec fn Interval.has(self, x: Fraction) -> Bool {
+  bound_of(@lower()).at_most(:finite(x)) and Bound.finite(x).at_most(bound_of(@upper()))
 }
 
 pub type Problem = not_a_number | not_a_decimal | reversed_ends | no_real_root
@@ -133,17 +140,29 @@ pub fn Interval.midpoint(self) -> F64 {
 // intervals is vectorized.
 
 pub inline fn Interval.add(self, other: Interval) -> Interval {
+  claim every x: Fraction, y: Fraction {
+    if @has(x) and other.has(y) { result.has(x.plus(y)) }
+  }
+
   (a, b) = @ends()
   (c, d) = other.ends()
   proof sums_keep_order(a, b, c, d)
-  round_outward(a + c, b + d)
+  sum = round_outward(a + c, b + d)
+  proof sums_are_inside(self, other, sum)
+  sum
 }
 
 pub inline fn Interval.subtract(self, other: Interval) -> Interval {
+  claim every x: Fraction, y: Fraction {
+    if @has(x) and other.has(y) { result.has(x.minus(y)) }
+  }
+
   (a, b) = @ends()
   (c, d) = other.ends()
   proof sums_keep_order(a, b, c, d)
-  round_outward(a - d, b - c)
+  difference = round_outward(a - d, b - c)
+  proof differences_are_inside(self, other, difference)
+  difference
 }
 
 pub inline fn Interval.multiply(self, other: Interval) -> Interval {
@@ -203,6 +222,7 @@ pub inline fn Interval.sqrt(self) -> Interval fails Problem {
 // An end is only NaN if an operand is a lone infinity, as in inf - inf. That side gets no bound.
 inline fn round_outward(lower: F32, upper: F32) -> Interval {
   proved require not (lower > upper)
+  claim result.clears(lower, upper)
 
   (least, greatest) = (greater(lower, -F32.infinity()), lesser(upper, F32.infinity()))
   low = steps.number_down(F16.from_f32(least))

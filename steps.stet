@@ -86,7 +86,7 @@ pub spec fn to_f32_agrees(x: F16) -> Bool {
   if is_nan(x) { return number.is_nan() }
   if x.bits() == 0x7c00 { return number == F32.infinity() }
   if x.bits() == 0xfc00 { return number == -F32.infinity() }
-  is_scaled(number, value(x))
+  is_scaled(number, value(x)) and is_scaled(-number, -value(x))
 }
 
 // Whether `number` is `units` times 2^-24, within the range of the finite half floats. Neither side

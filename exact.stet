@@ -1,0 +1,44 @@
+// Arithmetic without rounding, in which the claims about intervals are written. None of it runs.
+
+pub module
+
+import half { F16 }
+import ./steps
+
+part proofs/exact_lemmas
+
+// Any rational number. These Ints have no limits.
+pub spec data Fraction { numerator: Int, denominator: Int } where denominator > 0
+
+pub spec fn Fraction.at_most(self, other: Fraction) -> Bool {
+  @numerator * other.denominator <= other.numerator * @denominator
+}
+
+pub spec fn Fraction.negated(self) -> Fraction {
+  Fraction { numerator: -@numerator, denominator: @denominator }
+}
+
+pub spec fn Fraction.plus(self, other: Fraction) -> Fraction {
+  Fraction {
+    numerator: @numerator * other.denominator + other.numerator * @denominator,
+    denominator: @denominator * other.denominator,
+  }
+}
+
+pub spec fn Fraction.minus(self, other: Fraction) -> Fraction { @plus(other.negated()) }
+
+// What an end of an interval stands for.
+pub spec type Bound = minus_infinity | finite(Fraction) | infinity
+
+pub spec fn bound_of(x: F16) -> Bound {
+  match x.bits() {
+    0xfc00 => :minus_infinity
+    0x7c00 => :infinity
+    else => :finite(Fraction { numerator: steps.value(x), denominator: 1 << 24 })
+  }
+}
+
+pub spec fn Bound.at_most(self, other: Bound) -> Bool {
+  if self is :finite(a) and other is :finite(b) { return a.at_most(b) }
+  self is :minus_infinity or other is :infinity
+}
