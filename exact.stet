@@ -27,6 +27,13 @@ pub spec fn Fraction.plus(self, other: Fraction) -> Fraction {
 
 pub spec fn Fraction.minus(self, other: Fraction) -> Fraction { @plus(other.negated()) }
 
+pub spec fn Fraction.times(self, other: Fraction) -> Fraction {
+  Fraction {
+    numerator: @numerator * other.numerator,
+    denominator: @denominator * other.denominator,
+  }
+}
+
 // What an end of an interval stands for.
 pub spec type Bound = minus_infinity | finite(Fraction) | infinity
 

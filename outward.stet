@@ -5,7 +5,7 @@ pub module
 import half { F16 }
 import ./decimals
 import ./exact { Bound, Fraction, bound_of }
-import ./proofs/float_errors { End, end_of, is_between }
+import ./proofs/float_errors { End, end_of, is_between, product_or_zero }
 import ./steps
 
 part proofs/interval_lemmas
@@ -166,10 +166,18 @@ pub inline fn Interval.subtract(self, other: Interval) -> Interval {
 }
 
 pub inline fn Interval.multiply(self, other: Interval) -> Interval {
+  claim every x: Fraction, y: Fraction {
+    if @has(x) and other.has(y) { result.has(x.times(y)) }
+  }
+
   (a, b) = @ends()
   (c, d) = other.ends()
   (ac, ad, bc, bd) = (product(a, c), product(a, d), product(b, c), product(b, d))
-  round_outward(lesser(lesser(ac, ad), lesser(bc, bd)), greater(greater(ac, ad), greater(bc, bd)))
+  least = lesser(lesser(ac, ad), lesser(bc, bd))
+  greatest = greater(greater(ac, ad), greater(bc, bd))
+  products = round_outward(least, greatest)
+  proof products_are_inside(self, other, least, greatest, products)
+  products
 }
 
 // An infinite end stands for real numbers without a bound, and zero times any of those is zero.
@@ -197,9 +205,15 @@ pub inline fn Interval.divide(self, divisor: Interval) -> Interval {
 
 // This is narrower than `x.multiply(x)` if `x` contains zero, since both factors are one number.
 pub inline fn Interval.square(self) -> Interval {
+  claim every x: Fraction {
+    if @has(x) { result.has(x.times(x)) }
+  }
+
   (a, b) = @ends()
   (nearest, furthest) = (greater(greater(a, -b), 0.0), greater(-a, b))
-  round_outward(nearest * nearest, furthest * furthest)
+  squares = round_outward(nearest * nearest, furthest * furthest)
+  proof squares_are_inside(self, nearest, furthest, squares)
+  squares
 }
 
 // Returns the roots of the members that aren't negative, and fails if there are none. Negative

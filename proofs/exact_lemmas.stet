@@ -41,3 +41,63 @@ proof fn fractions_add_in_order(a: Fraction, b: Fraction, c: Fraction, d: Fracti
   require a.at_most(b), c.at_most(d)
   claim a.plus(c).at_most(b.plus(d))
 }
+
+internal spec fn zero() -> Bound { :finite(Fraction { numerator: 0, denominator: 1 }) }
+
+internal spec fn Bound.is_positive(self) -> Bool { not @at_most(zero()) }
+internal spec fn Bound.is_negative(self) -> Bool { not zero().at_most(self) }
+
+// Zero times an infinity is zero, since it's zero times every real number.
+internal spec fn Bound.times(self, other: Bound) -> Bound {
+  if self is :finite(a) and other is :finite(b) { return :finite(a.times(b)) }
+  if not @is_positive() and not @is_negative() { return zero() }
+  if not other.is_positive() and not other.is_negative() { return zero() }
+  if @is_positive() == other.is_positive() { :infinity } else { :minus_infinity }
+}
+
+internal proof fn times_commutes(a: Bound, b: Bound) { claim a.times(b) == b.times(a) }
+
+proof fn times_keeps_order(a: Bound, b: Bound, factor: Bound) {
+  require a.at_most(b)
+  claim if not factor.is_negative() { a.times(factor).at_most(b.times(factor)) }
+  claim if factor.is_negative() { b.times(factor).at_most(a.times(factor)) }
+
+  order_is_transitive(zero(), a, b)
+  order_is_transitive(a, b, zero())
+  if a is :finite(x) and b is :finite(y) and factor is :finite(z) {
+    fractions_scale_in_order(x, y, z)
+  }
+}
+
+proof fn fractions_scale_in_order(a: Fraction, b: Fraction, factor: Fraction) {
+  require a.at_most(b)
+  claim if factor.numerator >= 0 { a.times(factor).at_most(b.times(factor)) }
+  claim if factor.numerator < 0 { b.times(factor).at_most(a.times(factor)) }
+}
+
+// If `x` is between `a` and `b`, then a limit on both of their products is a limit on its own.
+internal proof fn ends_limit_a_product(a: Bound, x: Bound, b: Bound, factor: Bound, limit: Bound) {
+  require a.at_most(x), x.at_most(b)
+
+  (first, middle, last) = (a.times(factor), x.times(factor), b.times(factor))
+  claim if limit.at_most(first) and limit.at_most(last) { limit.at_most(middle) }
+  claim if first.at_most(limit) and last.at_most(limit) { middle.at_most(limit) }
+
+  times_keeps_order(a, x, factor)
+  times_keeps_order(x, b, factor)
+  order_is_transitive(limit, first, middle)
+  order_is_transitive(limit, last, middle)
+  order_is_transitive(middle, first, limit)
+  order_is_transitive(middle, last, limit)
+}
+
+internal proof fn squaring_keeps_order(a: Bound, b: Bound) {
+  require zero().at_most(a), a.at_most(b)
+  claim a.times(a).at_most(b.times(b))
+
+  order_is_transitive(zero(), a, b)
+  times_keeps_order(a, b, a)
+  times_keeps_order(a, b, b)
+  times_commutes(a, b)
+  order_is_transitive(a.times(a), a.times(b), b.times(b))
+}

@@ -5,6 +5,9 @@ import half { F16 }
 import ../exact { Bound, Fraction, bound_of }
 import ../steps { is_clear_above, is_clear_below, is_scaled, margin }
 
+// The number 1, in the units of `steps.value`.
+const one = 1 << 24
+
 // An end of an interval, as the code has it and as the claims do.
 pub spec data End { number: F32, bound: Bound }
   where stands_for(number, bound), stands_for(-number, bound.negated())
@@ -13,7 +16,7 @@ spec fn stands_for(x: F32, bound: Bound) -> Bool {
   opaque
   match bound {
     :minus_infinity => x == -F32.infinity()
-    :finite(fraction) => fraction.denominator == 1 << 24 and is_scaled(x, fraction.numerator)
+    :finite(fraction) => fraction.denominator == one and is_scaled(x, fraction.numerator)
     :infinity => x == F32.infinity()
   }
 }
@@ -67,5 +70,67 @@ proof fn sum_error(x: F32, m: Int, y: F32, n: Int, end: F32, units: Int) {
 
   claim if is_scaled(end, units) and end - margin(end) > x + y { units >= m + n } by {
     prove end > x + y
+  }
+}
+
+// A product is only NaN if it's zero times an infinity.
+pub spec fn product_or_zero(a: End, b: End) -> F32 {
+  if (a.number * b.number).is_nan() { 0.0 } else { a.number * b.number }
+}
+
+pub proof fn a_product_is_covered(a: End, b: End, end: F16) {
+  claim is_covered(product_or_zero(a, b), a.bound.times(b.bound), end)
+
+  steps.to_f32_is_value(end)
+  signs_agree(a)
+  signs_agree(b)
+  unfold is_clear_below(end, product_or_zero(a, b))
+  unfold is_clear_above(end, product_or_zero(a, b))
+  if a.bound is :finite(p) and b.bound is :finite(q) {
+    product_error(a.number, p.numerator, b.number, q.numerator, end.to_f32(), steps.value(end))
+  } else {
+    product_error(0.0, 0, 0.0, 0, end.to_f32(), steps.value(end))
+  }
+}
+
+proof fn product_error(x: F32, m: Int, y: F32, n: Int, end: F32, units: Int) {
+  require is_scaled(x, m), is_scaled(y, n)
+  claim (x * y).is_finite()
+  claim if is_scaled(end, units) and end + margin(end) < x * y { units * one <= m * n } by {
+    below_a_product(x, m, y, n, end, units)
+  }
+
+  claim if is_scaled(end, units) and end - margin(end) > x * y { units * one >= m * n } by {
+    above_a_product(x, m, y, n, end, units)
+  }
+}
+
+proof fn below_a_product(x: F32, m: Int, y: F32, n: Int, end: F32, units: Int) {
+  require is_scaled(x, m), is_scaled(y, n), is_scaled(end, units), end + margin(end) < x * y
+  claim units * one <= m * n by { cases end >= 0.0 }
+}
+
+proof fn above_a_product(x: F32, m: Int, y: F32, n: Int, end: F32, units: Int) {
+  require is_scaled(x, m), is_scaled(y, n), is_scaled(end, units), end - margin(end) > x * y
+  claim units * one >= m * n by { cases end >= 0.0 }
+}
+
+pub proof fn signs_agree(a: End) {
+  claim not a.number.is_nan()
+  claim (a.number > 0.0) == a.bound.is_positive() and (a.number < 0.0) == a.bound.is_negative()
+
+  orders_agree(a, zero_end())
+  orders_agree(zero_end(), a)
+}
+
+pub spec fn zero_end() -> End { end_of(F16.from_bits(0)) }
+
+pub proof fn orders_agree(a: End, b: End) {
+  claim (a.number <= b.number) == a.bound.at_most(b.bound)
+
+  unfold stands_for(a.number, a.bound)
+  unfold stands_for(b.number, b.bound)
+  if a.bound is :finite(p) and b.bound is :finite(q) {
+    steps.scaling_keeps_order(b.number, a.number, q.numerator, p.numerator)
   }
 }

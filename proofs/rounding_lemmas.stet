@@ -40,6 +40,12 @@ internal proof fn a_step_up_is_clear(x: F32) {
   rounding_keeps_order(high.to_f32() - margin(high.to_f32()), x)
 }
 
+internal proof fn further_is_clear_too(end: F16, x: F32, y: F32) {
+  require x <= y
+  claim if is_clear_below(end, x) { is_clear_below(end, y) }
+  claim if is_clear_above(end, y) { is_clear_above(end, x) }
+}
+
 internal proof fn clear_ends_are_in_order(low: F16, x: F32, y: F32, high: F16) {
   require is_clear_below(low, x), x <= y, is_clear_above(high, y)
   claim low.to_f32() <= high.to_f32()
