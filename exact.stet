@@ -34,6 +34,16 @@ pub spec fn Fraction.times(self, other: Fraction) -> Fraction {
   }
 }
 
+pub spec fn Fraction.inverse(self) -> Fraction {
+  require @numerator != 0
+
+  if @numerator > 0 {
+    return Fraction { numerator: @denominator, denominator: @numerator }
+  }
+
+  Fraction { numerator: -@denominator, denominator: -@numerator }
+}
+
 // What an end of an interval stands for.
 pub spec type Bound = minus_infinity | finite(Fraction) | infinity
 

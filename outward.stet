@@ -5,7 +5,7 @@ pub module
 import half { F16 }
 import ./decimals
 import ./exact { Bound, Fraction, bound_of }
-import ./proofs/float_errors { End, end_of, is_between, product_or_zero }
+import ./proofs/float_errors { End, end_of, greater_end, is_between, lesser_end, product_or_zero }
 import ./steps
 
 part proofs/interval_lemmas
@@ -104,7 +104,11 @@ fn around(x: F64) -> Interval {
 }
 
 // Returns the interval that contains every number.
-pub inline fn Interval.whole() -> Interval { Interval { lower_bits: 0xfc00, upper_bits: 0x7c00 } }
+pub inline fn Interval.whole() -> Interval {
+  claim every x: Fraction { result.has(x) }
+
+  Interval { lower_bits: 0xfc00, upper_bits: 0x7c00 }
+}
 
 // Returns the narrowest interval that contains both this one and `other`.
 pub fn Interval.hull(self, other: Interval) -> Interval {
@@ -189,6 +193,9 @@ inline fn product(a: F32, b: F32) -> F32 {
 // Returns the whole line if the divisor contains zero, even as an end.
 pub inline fn Interval.divide(self, divisor: Interval) -> Interval {
   claim if divisor.contains(0.0) { result == Interval.whole() }
+  claim every x: Fraction, y: Fraction {
+    if @has(x) and divisor.has(y) and y.numerator != 0 { result.has(x.times(y.inverse())) }
+  }
 
   (a, b) = @ends()
   (c, d) = divisor.ends()
@@ -200,6 +207,11 @@ pub inline fn Interval.divide(self, divisor: Interval) -> Interval {
 
   // Dividing by `far` may be inf / inf. It goes first, so that its NaN is passed over.
   quotient = round_outward(lesser(low / far, low / near), greater(high / far, high / near))
+  proof if not divisor.contains(0.0) {
+    signs_are_exact(a, b, c, d)
+    quotients_are_inside(self, divisor, low, high, near, far, quotient)
+  }
+
   if divisor.contains(0.0) { Interval.whole() } else { quotient }
 }
 

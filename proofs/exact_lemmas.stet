@@ -101,3 +101,43 @@ internal proof fn squaring_keeps_order(a: Bound, b: Bound) {
   times_commutes(a, b)
   order_is_transitive(a.times(a), a.times(b), b.times(b))
 }
+
+internal spec fn Bound.inverse(self) -> Bound {
+  if self is :finite(x) and x.numerator != 0 { :finite(x.inverse()) } else { zero() }
+}
+
+proof fn inverse_reverses_order(a: Bound, b: Bound) {
+  require a.is_positive(), a.at_most(b)
+  claim b.is_positive() and b.inverse().at_most(a.inverse())
+
+  order_is_transitive(a, b, zero())
+}
+
+// If a divisor is between `near` and `far`, then a limit on dividing by both is a limit on dividing
+// by it.
+internal proof fn ends_limit_a_quotient(
+  a: Bound,
+  x: Bound,
+  near: Bound,
+  y: Bound,
+  far: Bound,
+  limit: Bound,
+) {
+  require near.is_positive(), near.at_most(y), y.at_most(far)
+
+  (first, last, quotient) = (a.times(far.inverse()), a.times(near.inverse()), x.times(y.inverse()))
+  claim if a.at_most(x) and limit.at_most(first) and limit.at_most(last) { limit.at_most(quotient) }
+  claim if x.at_most(a) and first.at_most(limit) and last.at_most(limit) { quotient.at_most(limit) }
+
+  inverse_reverses_order(near, y)
+  inverse_reverses_order(y, far)
+  times_commutes(a, far.inverse())
+  times_commutes(a, y.inverse())
+  times_commutes(a, near.inverse())
+  ends_limit_a_product(far.inverse(), y.inverse(), near.inverse(), a, limit)
+  prove not y.inverse().is_negative()
+  if a.at_most(x) { times_keeps_order(a, x, y.inverse()) }
+  if x.at_most(a) { times_keeps_order(x, a, y.inverse()) }
+  order_is_transitive(limit, a.times(y.inverse()), quotient)
+  order_is_transitive(quotient, a.times(y.inverse()), limit)
+}

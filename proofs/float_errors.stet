@@ -31,6 +31,26 @@ pub spec fn end_of(x: F16) -> End {
 
 pub spec fn End.negated(self) -> End { End { number: -@number, bound: @bound.negated() } }
 
+pub spec fn End.negated_if(self, is_negative: Bool) -> End {
+  if is_negative { @negated() } else { self }
+}
+
+pub spec fn lesser_end(a: End, b: End) -> End {
+  claim result.bound.at_most(a.bound) and result.bound.at_most(b.bound)
+
+  orders_agree(a, b)
+  orders_agree(b, a)
+  if a.number < b.number { a } else { b }
+}
+
+pub spec fn greater_end(a: End, b: End) -> End {
+  claim a.bound.at_most(result.bound) and b.bound.at_most(result.bound)
+
+  orders_agree(a, b)
+  orders_agree(b, a)
+  if a.number > b.number { a } else { b }
+}
+
 pub spec fn is_between(low: End, x: Fraction, high: End) -> Bool {
   low.bound.at_most(:finite(x)) and Bound.finite(x).at_most(high.bound)
 }
@@ -113,6 +133,51 @@ proof fn below_a_product(x: F32, m: Int, y: F32, n: Int, end: F32, units: Int) {
 proof fn above_a_product(x: F32, m: Int, y: F32, n: Int, end: F32, units: Int) {
   require is_scaled(x, m), is_scaled(y, n), is_scaled(end, units), end - margin(end) > x * y
   claim units * one >= m * n by { cases end >= 0.0 }
+}
+
+pub proof fn a_quotient_is_covered(a: End, b: End, end: F16) {
+  require b.bound.is_positive()
+
+  spec quotient = a.number / b.number
+  claim quotient.is_nan() == (a.bound is not :finite(_) and b.bound is :infinity)
+  claim if not quotient.is_nan() { is_covered(quotient, a.bound.times(b.bound.inverse()), end) }
+
+  steps.to_f32_is_value(end)
+  signs_agree(b)
+  unfold stands_for(a.number, a.bound)
+  unfold stands_for(b.number, b.bound)
+  unfold is_clear_below(end, quotient)
+  unfold is_clear_above(end, quotient)
+  if a.bound is :finite(p) and b.bound is :finite(q) {
+    quotient_error(a.number, p.numerator, b.number, q.numerator, end.to_f32(), steps.value(end))
+  } else {
+    product_error(0.0, 0, 0.0, 0, end.to_f32(), steps.value(end))
+  }
+}
+
+proof fn quotient_error(x: F32, m: Int, y: F32, n: Int, end: F32, units: Int) {
+  require is_scaled(x, m), is_scaled(y, n), n > 0
+  claim y >= 5e-8
+  claim (x / y).is_finite()
+  claim if is_scaled(end, units) and end + margin(end) < x / y { units * n <= m * one } by {
+    below_a_quotient(x, m, y, n, end, units)
+  }
+
+  claim if is_scaled(end, units) and end - margin(end) > x / y { units * n >= m * one } by {
+    above_a_quotient(x, m, y, n, end, units)
+  }
+}
+
+proof fn below_a_quotient(x: F32, m: Int, y: F32, n: Int, end: F32, units: Int) {
+  require is_scaled(x, m), is_scaled(y, n), is_scaled(end, units), n > 0, y >= 5e-8
+  require end + margin(end) < x / y
+  claim units * n <= m * one by { cases end >= 0.0 }
+}
+
+proof fn above_a_quotient(x: F32, m: Int, y: F32, n: Int, end: F32, units: Int) {
+  require is_scaled(x, m), is_scaled(y, n), is_scaled(end, units), n > 0, y >= 5e-8
+  require end - margin(end) > x / y
+  claim units * n >= m * one by { cases end >= 0.0 }
 }
 
 pub proof fn signs_agree(a: End) {

@@ -128,14 +128,6 @@ proof fn corners_limit_a_product(
   exact.ends_limit_a_product(c, y, d, x, high)
 }
 
-spec fn greater_end(a: End, b: End) -> End {
-  claim a.bound.at_most(result.bound) and b.bound.at_most(result.bound)
-
-  float_errors.orders_agree(a, b)
-  float_errors.orders_agree(b, a)
-  if a.number > b.number { a } else { b }
-}
-
 proof fn squares_are_inside(xs: Interval, nearest: F32, furthest: F32, squares: Interval) {
   near = greater_end(greater_end(xs.low(), xs.high().negated()), float_errors.zero_end())
   far = greater_end(xs.low().negated(), xs.high())
@@ -184,4 +176,138 @@ proof fn a_square_is_inside(a: End, x: Fraction, b: End, squares: Interval) {
   exact.order_is_transitive(exact.zero(), a.bound, :finite(x))
   exact.squaring_keeps_order(:finite(x), b.bound)
   exact.order_is_transitive(:finite(x.times(x)), b.bound.times(b.bound), bound_of(squares.upper()))
+}
+
+proof fn signs_are_exact(a: F32, b: F32, c: F32, d: F32) {
+  sign = F32(1).copysign(c)
+
+  require 0.0 < c <= d or c <= d < 0.0
+
+  claim if c < 0.0 { identical(a * sign, -a) and identical(b * sign, -b) }
+  claim if c < 0.0 { identical(c.abs(), -c) and identical(d.abs(), -d) }
+  claim if c > 0.0 { identical(a * sign, a) and identical(b * sign, b) }
+  claim if c > 0.0 { identical(c.abs(), c) and identical(d.abs(), d) }
+
+  if c < 0.0 { prove sign == -1.0 } else { prove sign == 1.0 }
+  a_sign_is_exact(a, sign)
+  a_sign_is_exact(b, sign)
+}
+
+proof fn a_sign_is_exact(x: F32, sign: F32) {
+  claim if sign == -1.0 { identical(x * sign, -x) } by {
+    prove identical(sign, -F32(1))
+    prove identical(x * -1.0, -x)
+  }
+
+  claim if sign == 1.0 { identical(x * sign, x) } by {
+    prove identical(sign, F32(1))
+    prove identical(x * 1.0, x)
+  }
+}
+
+proof fn quotients_are_inside(
+  xs: Interval,
+  ys: Interval,
+  low: F32,
+  high: F32,
+  near: F32,
+  far: F32,
+  quotients: Interval,
+) {
+  is_negative = ys.low().number < 0.0
+  (a, b) = (xs.low().negated_if(is_negative), xs.high().negated_if(is_negative))
+  (c, d) = (ys.low().negated_if(is_negative), ys.high().negated_if(is_negative))
+
+  require ys.low().number > 0.0 or ys.high().number < 0.0
+  require identical(low, lesser_end(a, b).number), identical(high, greater_end(a, b).number)
+  require identical(near, lesser_end(c, d).number), identical(far, greater_end(c, d).number)
+  require quotients.clears(lesser(low / far, low / near), greater(high / far, high / near))
+
+  claim every x: Fraction, y: Fraction {
+    if xs.has(x) and ys.has(y) and y.numerator != 0 { quotients.has(x.times(y.inverse())) }
+  } by {
+    (top, bottom) = if is_negative { (x.negated(), y.negated()) } else { (x, y) }
+    stays_between(xs.low(), x, xs.high(), is_negative)
+    stays_between(ys.low(), y, ys.high(), is_negative)
+    float_errors.signs_agree(lesser_end(c, d))
+    a_quotient_is_inside(
+      lesser_end(a, b),
+      top,
+      greater_end(a, b),
+      lesser_end(c, d),
+      bottom,
+      greater_end(c, d),
+      quotients,
+    )
+    prove top.times(bottom.inverse()) == x.times(y.inverse())
+  }
+}
+
+proof fn stays_between(low: End, x: Fraction, high: End, is_negative: Bool) {
+  (a, b) = (low.negated_if(is_negative), high.negated_if(is_negative))
+  member = if is_negative { x.negated() } else { x }
+
+  require is_between(low, x, high)
+
+  claim is_between(lesser_end(a, b), member, greater_end(a, b))
+
+  (first, last) = if is_negative { (b, a) } else { (a, b) }
+  float_errors.negation_swaps_ends(low, x, high)
+  exact.order_is_transitive(lesser_end(a, b).bound, first.bound, :finite(member))
+  exact.order_is_transitive(:finite(member), last.bound, greater_end(a, b).bound)
+}
+
+proof fn a_quotient_is_inside(
+  low: End,
+  x: Fraction,
+  high: End,
+  near: End,
+  y: Fraction,
+  far: End,
+  quotients: Interval,
+) {
+  least = lesser(low.number / far.number, low.number / near.number)
+  greatest = greater(high.number / far.number, high.number / near.number)
+
+  require is_between(low, x, high), is_between(near, y, far), near.bound.is_positive()
+  require quotients.clears(least, greatest)
+
+  claim y.numerator > 0 and quotients.has(x.times(y.inverse()))
+
+  (lower, upper) = (quotients.lower(), quotients.upper())
+  exact.order_is_transitive(near.bound, :finite(y), exact.zero())
+  exact.order_is_transitive(:finite(y), far.bound, exact.zero())
+
+  float_errors.a_quotient_is_covered(low, near, lower)
+  float_errors.a_quotient_is_covered(low, far, lower)
+  steps.further_is_clear_too(lower, least, low.number / near.number)
+  if low.bound is :finite(_) {
+    steps.further_is_clear_too(lower, least, low.number / far.number)
+  }
+
+  exact.ends_limit_a_quotient(
+    low.bound,
+    :finite(x),
+    near.bound,
+    :finite(y),
+    far.bound,
+    bound_of(lower),
+  )
+  prove bound_of(lower).at_most(:finite(x.times(y.inverse())))
+
+  float_errors.a_quotient_is_covered(high, near, upper)
+  float_errors.a_quotient_is_covered(high, far, upper)
+  steps.further_is_clear_too(upper, high.number / near.number, greatest)
+  if high.bound is :finite(_) {
+    steps.further_is_clear_too(upper, high.number / far.number, greatest)
+  }
+
+  exact.ends_limit_a_quotient(
+    high.bound,
+    :finite(x),
+    near.bound,
+    :finite(y),
+    far.bound,
+    bound_of(upper),
+  )
 }
