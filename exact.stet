@@ -59,3 +59,14 @@ pub spec fn Bound.at_most(self, other: Bound) -> Bool {
   if self is :finite(a) and other is :finite(b) { return a.at_most(b) }
   self is :minus_infinity or other is :infinity
 }
+
+// A square root needn't be a fraction, so these compare a bound with one by squaring the bound.
+pub spec fn Bound.at_most_root_of(self, x: Fraction) -> Bool {
+  :finite(end) = self else return self is :minus_infinity
+  end.numerator <= 0 or end.times(end).at_most(x)
+}
+
+pub spec fn Bound.at_least_root_of(self, x: Fraction) -> Bool {
+  :finite(end) = self else return self is :infinity
+  end.numerator >= 0 and x.at_most(end.times(end))
+}

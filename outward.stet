@@ -38,6 +38,10 @@ pub spec fn Interval.has(self, x: Fraction) -> Bool {
   bound_of(@lower()).at_most(:finite(x)) and Bound.finite(x).at_most(bound_of(@upper()))
 }
 
+pub spec fn Interval.has_root_of(self, x: Fraction) -> Bool {
+  bound_of(@lower()).at_most_root_of(x) and bound_of(@upper()).at_least_root_of(x)
+}
+
 pub type Problem = not_a_number | not_a_decimal | reversed_ends | no_real_root
 
 Problem is Shown {
@@ -232,11 +236,20 @@ pub inline fn Interval.square(self) -> Interval {
 // members aren't refused, because widening gives them even to a sum of squares.
 pub inline fn Interval.sqrt(self) -> Interval fails Problem {
   claim fails == (@upper().to_f32() < 0.0)
+  claim every x: Fraction {
+    if @has(x) and x.numerator >= 0 { succeeds and result.has_root_of(x) }
+  }
 
   (a, b) = @ends()
-  if b < 0.0 { fail :no_real_root }
+  if b < 0.0 {
+    proof members_are_negative(self)
+    fail :no_real_root
+  }
+
   proof roots_keep_order(greater(a, 0.0), b)
-  round_outward(greater(a, 0.0).sqrt(), b.sqrt())
+  roots = round_outward(greater(a, 0.0).sqrt(), b.sqrt())
+  proof roots_are_inside(self, roots)
+  roots
 }
 
 // Rounds the ends to half floats, and moves each one step outward.

@@ -180,6 +180,52 @@ proof fn above_a_quotient(x: F32, m: Int, y: F32, n: Int, end: F32, units: Int) 
   claim units * n >= m * one by { cases end >= 0.0 }
 }
 
+pub proof fn a_root_is_covered(a: End, x: Fraction, end: F16) {
+  require not a.bound.is_negative()
+
+  spec root = a.number.sqrt()
+  claim not root.is_nan()
+  claim if is_clear_below(end, root) and a.bound.at_most(:finite(x)) {
+    bound_of(end).at_most_root_of(x)
+  }
+
+  claim if is_clear_above(end, root) and Bound.finite(x).at_most(a.bound) {
+    bound_of(end).at_least_root_of(x)
+  }
+
+  steps.to_f32_is_value(end)
+  signs_agree(a)
+  unfold stands_for(a.number, a.bound)
+  unfold is_clear_below(end, root)
+  unfold is_clear_above(end, root)
+  if a.bound is :finite(p) and bound_of(end) is :finite(q) and not steps.is_nan(end) {
+    root_error(a.number, p.numerator, end.to_f32(), q.numerator)
+    exact.order_is_transitive(:finite(q.times(q)), a.bound, :finite(x))
+    exact.order_is_transitive(:finite(x), a.bound, :finite(q.times(q)))
+  }
+}
+
+proof fn root_error(x: F32, m: Int, end: F32, units: Int) {
+  require is_scaled(x, m), is_scaled(end, units), x >= 0.0
+  claim if end + margin(end) < x.sqrt() and units > 0 { units * units <= m * one } by {
+    below_a_root(x, m, end, units)
+  }
+
+  claim if end - margin(end) > x.sqrt() { units >= 0 and units * units >= m * one } by {
+    above_a_root(x, m, end, units)
+  }
+}
+
+proof fn below_a_root(x: F32, m: Int, end: F32, units: Int) {
+  require is_scaled(x, m), is_scaled(end, units), x >= 0.0, end >= 0.0, end + margin(end) < x.sqrt()
+  claim units * units <= m * one
+}
+
+proof fn above_a_root(x: F32, m: Int, end: F32, units: Int) {
+  require is_scaled(x, m), is_scaled(end, units), x >= 0.0, end >= 0.0, end - margin(end) > x.sqrt()
+  claim units * units >= m * one
+}
+
 pub proof fn signs_agree(a: End) {
   claim not a.number.is_nan()
   claim (a.number > 0.0) == a.bound.is_positive() and (a.number < 0.0) == a.bound.is_negative()

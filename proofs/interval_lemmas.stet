@@ -311,3 +311,28 @@ proof fn a_quotient_is_inside(
     bound_of(upper),
   )
 }
+
+proof fn members_are_negative(xs: Interval) {
+  require xs.upper().to_f32() < 0.0
+  claim every x: Fraction {
+    if xs.has(x) { x.numerator < 0 }
+  } by {
+    float_errors.signs_agree(xs.high())
+    exact.order_is_transitive(exact.zero(), :finite(x), xs.high().bound)
+  }
+}
+
+proof fn roots_are_inside(xs: Interval, roots: Interval) {
+  (low, high) = (greater_end(xs.low(), float_errors.zero_end()), xs.high())
+
+  require high.number >= 0.0, roots.clears(low.number.sqrt(), high.number.sqrt())
+
+  claim every x: Fraction {
+    if xs.has(x) and x.numerator >= 0 { roots.has_root_of(x) }
+  } by {
+    float_errors.signs_agree(low)
+    float_errors.signs_agree(high)
+    float_errors.a_root_is_covered(low, x, roots.lower())
+    float_errors.a_root_is_covered(high, x, roots.upper())
+  }
+}
