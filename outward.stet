@@ -26,8 +26,7 @@ pub type Interval { lower_bits: u16, upper_bits: u16 }
 Interval is Equal
 
 pub proof fn equal_ends_make_equal_intervals(x: Interval, y: Interval) {
-  claim (x == y)
-    == (x.lower().to_f32() == y.lower().to_f32() and x.upper().to_f32() == y.upper().to_f32())
+  claim (x == y) == x.has_ends(y.lower().to_f32(), y.upper().to_f32())
 
   steps.equal_floats_have_equal_bits(x.lower(), y.lower())
   steps.equal_floats_have_equal_bits(x.upper(), y.upper())
@@ -40,6 +39,19 @@ pub spec fn Interval.has(self, x: Fraction) -> Bool {
 
 pub spec fn Interval.has_root_of(self, x: Fraction) -> Bool {
   bound_of(@lower()).at_most_root_of(x) and bound_of(@upper()).at_least_root_of(x)
+}
+
+// Whether it contains `x`, and no half float is between `x` and either end.
+pub spec fn Interval.is_narrowest_around(self, x: F64) -> Bool {
+  @contains(x) and every bits: u16 {
+    half = F32.from_half_bits(bits)
+    not (@lower().to_f32() < half and F64(half) <= x)
+      and not (x <= F64(half) and half < @upper().to_f32())
+  }
+}
+
+pub spec fn Interval.has_ends(self, lower: F32, upper: F32) -> Bool {
+  @lower().to_f32() == lower and @upper().to_f32() == upper
 }
 
 pub type Problem = not_a_number | not_a_decimal | reversed_ends | no_real_root
@@ -57,6 +69,10 @@ Problem is Shown {
 
 // Returns the interval with exactly these ends.
 pub fn Interval.new(lower: F16, upper: F16) -> Interval fails Problem {
+  claim succeeds == (lower.to_f32() <= upper.to_f32())
+  claim if succeeds { result.has_ends(lower.to_f32(), upper.to_f32()) }
+
+  proof steps.value_orders_floats(lower, upper)
   if steps.is_nan(lower) or steps.is_nan(upper) { fail :not_a_number }
   if lower.to_f32() > upper.to_f32() { fail :reversed_ends }
   between(without_negative_zero(lower), without_negative_zero(upper))
@@ -78,6 +94,9 @@ pub fn Interval.point(x: F16) -> Interval fails Problem {
 // Returns the narrowest interval that contains `x`, which may be an F32. A literal such as 0.1 has
 // been rounded before it gets here, so use `parse` for the decimal itself.
 pub fn Interval.from_float(x: F64) -> Interval fails Problem {
+  claim fails == x.is_nan()
+  claim if succeeds { result.is_narrowest_around(x) }
+
   if x.is_nan() { fail :not_a_number }
   around(x)
 }
@@ -97,14 +116,15 @@ fn around_proxy(proxy: decimals.Proxy) -> Interval { around(F64(proxy) / F64(1 <
 
 fn around(x: F64) -> Interval {
   proved require not x.is_nan()
+  claim result.is_narrowest_around(x)
 
   nearest = without_negative_zero(F16.from_f32(F32(x)))
-  proof steps.rounding_keeps_order(F32(x), F32(x))
+  proof steps.rounding_passes_no_half(x, nearest)
   rounded = F64(nearest.to_f32())
-  between(
-    if rounded > x { steps.down(nearest) } else { nearest },
-    if rounded < x { steps.up(nearest) } else { nearest },
-  )
+  lower = if rounded > x { steps.down(nearest) } else { nearest }
+  upper = if rounded < x { steps.up(nearest) } else { nearest }
+  proof neighbours_are_narrowest(x, nearest, lower, upper)
+  between(lower, upper)
 }
 
 // Returns the interval that contains every number.
@@ -116,6 +136,11 @@ pub inline fn Interval.whole() -> Interval {
 
 // Returns the narrowest interval that contains both this one and `other`.
 pub fn Interval.hull(self, other: Interval) -> Interval {
+  claim result.has_ends(
+    min(@lower().to_f32(), other.lower().to_f32()),
+    max(@upper().to_f32(), other.upper().to_f32()),
+  )
+
   (a, b) = @ends()
   (c, d) = other.ends()
   between(

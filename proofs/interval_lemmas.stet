@@ -336,3 +336,44 @@ proof fn roots_are_inside(xs: Interval, roots: Interval) {
     float_errors.a_root_is_covered(high, x, roots.upper())
   }
 }
+
+proof fn widening_keeps_order(a: F16, b: F16) {
+  require not steps.is_nan(a), not steps.is_nan(b)
+  claim (a.to_f32() < b.to_f32()) == (steps.value(a) < steps.value(b))
+  claim (F64(a.to_f32()) < F64(b.to_f32())) == (steps.value(a) < steps.value(b))
+
+  steps.to_f32_is_value(a)
+  steps.to_f32_is_value(b)
+  steps.value_orders_floats(a, b)
+}
+
+proof fn neighbours_are_narrowest(x: F64, nearest: F16, lower: F16, upper: F16) {
+  rounded = F64(nearest.to_f32())
+
+  require not x.is_nan(), not steps.is_nan(nearest)
+  require steps.value(nearest) == steps.value(F16.from_f32(F32(x)))
+  require lower == if rounded > x { steps.down(nearest) } else { nearest }
+  require upper == if rounded < x { steps.up(nearest) } else { nearest }
+
+  claim F64(lower.to_f32()) <= x <= F64(upper.to_f32()) and lower.to_f32() <= upper.to_f32() by {
+    steps.to_f32_is_value(nearest)
+    steps.value_orders_floats(lower, upper)
+    steps.rounding_passes_no_half(x, lower)
+    steps.rounding_passes_no_half(x, upper)
+  }
+
+  claim every bits: u16 {
+    half = F32.from_half_bits(bits)
+    not (lower.to_f32() < half and F64(half) <= x)
+      and not (x <= F64(half) and half < upper.to_f32())
+  } by {
+    other = F16.from_bits(bits)
+    steps.rounding_passes_no_half(x, other)
+    steps.value_orders_floats(lower, other)
+    steps.value_orders_floats(other, upper)
+    if not steps.is_nan(other) {
+      widening_keeps_order(other, nearest)
+      widening_keeps_order(nearest, other)
+    }
+  }
+}

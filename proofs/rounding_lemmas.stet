@@ -56,6 +56,24 @@ internal proof fn clear_ends_are_in_order(low: F16, x: F32, y: F32, high: F16) {
   to_f32_is_value(high)
 }
 
+// Rounding an F64 twice may not give the nearest half float, but it never carries it past one.
+internal proof fn rounding_passes_no_half(x: F64, half: F16) {
+  (number, rounded) = (F64(half.to_f32()), F16.from_f32(F32(x)))
+  claim if not x.is_nan() { not is_nan(rounded) }
+  claim if number <= x { value(half) <= value(rounded) }
+  claim if number >= x { value(half) >= value(rounded) }
+
+  to_f32_is_value(half)
+  rounding_keeps_order(F32(x), F32(x))
+  a_half_rounds_to_itself(half)
+  prove if number <= x { F32(number) <= F32(x) }
+  prove if number >= x { F32(number) >= F32(x) }
+  rounding_keeps_order(F32(number), F32(x))
+  rounding_keeps_order(F32(x), F32(number))
+  rank_orders_values(half, rounded)
+  rank_orders_values(rounded, half)
+}
+
 // This says `half_bits`, since the prover can't work out `from_f32` when it tries each value.
 spec fn rounds_back(x: F16) -> Bool {
   (above, below) = (x.to_f32() + margin(x.to_f32()), x.to_f32() - margin(x.to_f32()))
@@ -77,7 +95,23 @@ proof fn block_rounds_back(block: Int) {
   claim every at in 0..4096 { rounds_back(F16.from_bits(u16(block * 4096 + at))) }
 }
 
-internal proof fn rounding_keeps_order(x: F32, y: F32) {
+spec fn rounds_to_itself(x: F16) -> Bool {
+  is_nan(x) or F32(F64(x.to_f32())).half_bits() == x.bits()
+}
+
+proof fn a_half_rounds_to_itself(x: F16) {
+  claim rounds_to_itself(x)
+
+  block_rounds_to_itself(Int(x.bits()) / 4096)
+  prove rounds_to_itself(F16.from_bits(u16(Int(x.bits()) / 4096 * 4096 + Int(x.bits()) % 4096)))
+}
+
+proof fn block_rounds_to_itself(block: Int) {
+  require 0 <= block < 16
+  claim every at in 0..4096 { rounds_to_itself(F16.from_bits(u16(block * 4096 + at))) }
+}
+
+proof fn rounding_keeps_order(x: F32, y: F32) {
   claim if x <= y {
     -infinity_rank <= rank(F16.from_f32(x)) <= rank(F16.from_f32(y)) <= infinity_rank
   }
