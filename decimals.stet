@@ -8,13 +8,15 @@
 const binary_places = 24
 const places = 24
 const whole_digits = 5
+const too_large = 100_000
 
 // A proxy counts in units of 2^-25, so the half floats are even and an odd one lies between two.
 pub type Proxy = Int where -beyond_every_half <= it <= beyond_every_half
-const beyond_every_half = 100_000 << (binary_places + 1)
+const beyond_every_half = too_large << (binary_places + 1)
 
 // No text is long enough for its digits to make up for an exponent this large.
 const huge_exponent = 1 << 58
+type Exponent = Int where -huge_exponent <= it <= huge_exponent
 
 // 10^0 to 10^29.
 const powers_of_ten: List<i128> = list_powers_of_ten()
@@ -49,10 +51,16 @@ pub fn proxy_for_units(units: Int, unit_places: Int) -> Proxy {
 
 // The decimal point comes after `point` digits, which may be outside the ones that are given.
 fn proxy_for_digits(digits: [u8], point: Int) -> Proxy {
+  require is_digits(digits), -2 * huge_exponent <= point <= 2 * huge_exponent
+
   // These count in the first place that's finer than any half float needs. All that matters from
   // that place on is whether there's a digit that isn't 0, so a single 1 stands for them all.
   var total: i128 = 0, rest: i128 = 0
   for at, digit in digits {
+    // Nothing overflows, since at most 29 digits are added, and each is worth less than 2^105.
+    invariant 0 <= total <= (1 << 105) * min(max(whole_digits - (point - at), 0), 29)
+    invariant 0 <= rest <= 1
+
     if digit == '0' { continue }
     power = point - at + places
     if power > whole_digits + places { return beyond_every_half }
@@ -65,14 +73,14 @@ fn proxy_for_digits(digits: [u8], point: Int) -> Proxy {
 // Returns the fraction itself if it's a multiple of 2^-24, and otherwise the number halfway between
 // the multiples on each side.
 fn proxy_for_fraction(numerator: i128, denominator: i128) -> Proxy {
-  require numerator >= 0, denominator > 0
+  require numerator >= 0, 0 < denominator <= powers_of_ten[places + 1]
 
-  scaled = numerator << binary_places
-  proxy = scaled / denominator * 2 + if scaled % denominator == 0 { 0 } else { 1 }
-  Int(min(proxy, beyond_every_half))
+  if numerator >= too_large * denominator { return beyond_every_half }
+  scaled = numerator * (1 << binary_places)
+  Int(scaled / denominator) * 2 + if scaled % denominator == 0 { 0 } else { 1 }
 }
 
-fn read_exponent(text: [u8]) -> Int? {
+fn read_exponent(text: [u8]) -> Exponent? {
   (is_negative, digits) = split_sign(text)
   if not is_digits(digits) { return none }
 

@@ -2,6 +2,8 @@
 
 pub module
 
+must not panic
+
 import half { F16 }
 import ./decimals
 import ./exact { Bound, Fraction, bound_of }
@@ -317,10 +319,10 @@ Interval is Shown {
 fn exact_text(x: F16) -> Text {
   if not x.to_f32().is_finite() { return "{x}" }
 
-  // A half float is a multiple of 2^-24, so it has at most 24 places.
-  digits = F64(x.to_f32()).to_fixed(24)
-  last = digits.bytes.find_last_where(byte => byte != '0') else panic("there's always a point")
-  digits.first_bytes(last + 1).trim_suffix(".")
+  // An odd multiple of 2^-n has exactly n decimal places.
+  number = F64(x.to_f32())
+  units = (number * F64(1 << 24)).to_int_clamped()
+  number.to_fixed(max(24 - units.trailing_zeros(), 0))
 }
 
 inline fn between(lower: F16, upper: F16) -> Interval {

@@ -70,3 +70,14 @@ expect width_and_midpoint(-inf, inf) == (inf, 0.0)
 expect "{span(-100.0, 0.0)}" == "[-100, 0]"
 expect "{span(tiny, 1.5)}" == "[0.000000059604644775390625, 1.5]"
 expect "{Interval.whole()}" == "[-Infinity, Infinity]"
+
+test "every half float prints exactly, with no zero left over" {
+  for bits in 0..=0xffff {
+    x = F16.from_bits(u16(bits))
+    if not number(x).is_finite() or bits == 0x8000 { continue }
+
+    digits = exact_text(x)
+    expect Interval.parse(digits) == Interval.point(x)
+    expect not digits.has('.') or not (digits.ends_with("0") or digits.ends_with("."))
+  }
+}
