@@ -4,6 +4,10 @@
 // module works in integers, and returns a *proxy*, which is a short number that compares with every
 // half float just as the decimal does.
 
+import ./exact { Fraction, scientific }
+
+part proofs/decimal_lemmas
+
 // Every finite half float is a multiple of 2^-24, and so of 10^-24, and is less than 10^5.
 const binary_places = 24
 const places = 24
@@ -13,6 +17,15 @@ const too_large = 100_000
 // A proxy counts in units of 2^-25, so the half floats are even and an odd one lies between two.
 pub type Proxy = Int where -beyond_every_half <= it <= beyond_every_half
 const beyond_every_half = too_large << (binary_places + 1)
+
+// An even proxy is the number itself, and an odd one is less than a unit away from it. The largest
+// and the smallest also stand for whatever is beyond them.
+pub spec fn is_proxy_for(proxy: Int, x: Fraction) -> Bool {
+  error = x.numerator * (2 << binary_places) - proxy * x.denominator
+  if proxy == beyond_every_half { return error >= 0 }
+  if proxy == -beyond_every_half { return error <= 0 }
+  if proxy % 2 == 0 { error == 0 } else { -x.denominator < error < x.denominator }
+}
 
 // No text is long enough for its digits to make up for an exponent this large.
 const huge_exponent = 1 << 58
@@ -44,7 +57,9 @@ pub fn proxy_for_text(text: [u8]) -> Proxy? {
 // The number is `units` / 10^`unit_places`.
 pub fn proxy_for_units(units: Int, unit_places: Int) -> Proxy {
   require 0 <= unit_places <= 18
+  claim is_proxy_for(result, scientific(units, -unit_places))
 
+  proof the_table_has_powers(unit_places)
   size = proxy_for_fraction(max(i128(units), -i128(units)), powers_of_ten[unit_places])
   if units < 0 { -size } else { size }
 }
@@ -74,6 +89,7 @@ fn proxy_for_digits(digits: [u8], point: Int) -> Proxy {
 // the multiples on each side.
 fn proxy_for_fraction(numerator: i128, denominator: i128) -> Proxy {
   require numerator >= 0, 0 < denominator <= powers_of_ten[places + 1]
+  claim result >= 0 and is_proxy_for(result, Fraction { numerator, denominator })
 
   if numerator >= too_large * denominator { return beyond_every_half }
   scaled = numerator * (1 << binary_places)

@@ -10,6 +10,11 @@ part proofs/exact_lemmas
 // Any rational number. These Ints have no limits.
 pub spec data Fraction { numerator: Int, denominator: Int } where denominator > 0
 
+// `units` times 10^`exponent`. `power(n)` is 1 if n is negative.
+pub spec fn scientific(units: Int, exponent: Int) -> Fraction {
+  Fraction { numerator: units * Int(10).power(exponent), denominator: Int(10).power(-exponent) }
+}
+
 pub spec fn Fraction.at_most(self, other: Fraction) -> Bool {
   @numerator * other.denominator <= other.numerator * @denominator
 }

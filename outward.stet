@@ -52,6 +52,15 @@ pub spec fn Interval.is_narrowest_around(self, x: F64) -> Bool {
   }
 }
 
+// The same, for a number that needn't fit in a float.
+pub spec fn Interval.is_narrowest_with(self, x: Fraction) -> Bool {
+  @has(x) and every bits: u16 {
+    (half, bound) = (F32.from_half_bits(bits), bound_of(F16.from_bits(bits)))
+    not (@lower().to_f32() < half and bound.at_most(:finite(x)))
+      and not (Bound.finite(x).at_most(bound) and half < @upper().to_f32())
+  }
+}
+
 pub spec fn Interval.has_ends(self, lower: F32, upper: F32) -> Bool {
   @lower().to_f32() == lower and @upper().to_f32() == upper
 }
@@ -111,10 +120,30 @@ pub fn Interval.parse(text: Str) -> Interval fails Problem {
 
 // Returns the narrowest interval that contains a value of any Decimal type.
 pub fn Interval.from_decimal<D: Decimal>(x: D) -> Interval {
-  around_proxy(decimals.proxy_for_units(x.units, D.places))
+  claim result.is_narrowest_with(exact.scientific(x.units, -D.places))
+
+  around_units(x.units, D.places)
 }
 
-fn around_proxy(proxy: decimals.Proxy) -> Interval { around(F64(proxy) / F64(1 << 25)) }
+// This isn't generic, so one proof covers every Decimal type.
+fn around_units(units: Int, places: Int) -> Interval {
+  require 0 <= places <= 18
+  claim result.is_narrowest_with(exact.scientific(units, -places))
+
+  around_proxy(decimals.proxy_for_units(units, places))
+}
+
+fn around_proxy(proxy: decimals.Proxy) -> Interval {
+  claim every x: Fraction {
+    if decimals.is_proxy_for(proxy, x) { result.is_narrowest_with(x) }
+  }
+
+  interval = around(as_float(proxy))
+  proof a_proxy_stands_in(proxy, interval)
+  interval
+}
+
+inline fn as_float(proxy: decimals.Proxy) -> F64 { F64(proxy) / F64(1 << 25) }
 
 fn around(x: F64) -> Interval {
   proved require not x.is_nan()
