@@ -4,7 +4,7 @@
 // module works in integers, and returns a *proxy*, which is a short number that compares with every
 // half float just as the decimal does.
 
-import ./exact { Fraction, scientific }
+import ./exact { Fraction, scientific, written_number }
 
 part proofs/decimal_lemmas
 
@@ -43,6 +43,9 @@ fn list_powers_of_ten() -> List<i128> {
 // Reads a number such as "-12.5", ".5" or "6e-8", with any number of digits. Returns none if the
 // text isn't one.
 pub fn proxy_for_text(text: [u8]) -> Proxy? {
+  claim (result is none) == (written_number(text) is none)
+  claim if result is some(proxy) and written_number(text) is some(x) { is_proxy_for(proxy, x) }
+
   (is_negative, unsigned) = split_sign(text)
   (mantissa, exponent_text) = unsigned.cut(if unsigned.has('E') { 'E' } else { 'e' })
   exponent = if exponent_text is some(written) { try read_exponent(written) } else { 0 }
@@ -51,6 +54,14 @@ pub fn proxy_for_text(text: [u8]) -> Proxy? {
   if not is_digits(digits) { return none }
 
   size = proxy_for_digits(digits, whole.size + exponent)
+  proof {
+    fraction = after_point else ""
+    written = if exponent_text is some(spelled) { parsed_int(spelled) else 0 } else { 0 }
+    prove digits == whole + fraction
+    huge_exponents_are_alike(size, digits, exponent - fraction.size, written - fraction.size)
+    negation_keeps_a_proxy(size, scientific(value_of_digits(digits, 10), written - fraction.size))
+  }
+
   if is_negative { -size } else { size }
 }
 
@@ -67,6 +78,7 @@ pub fn proxy_for_units(units: Int, unit_places: Int) -> Proxy {
 // The decimal point comes after `point` digits, which may be outside the ones that are given.
 fn proxy_for_digits(digits: [u8], point: Int) -> Proxy {
   require is_digits(digits), -2 * huge_exponent <= point <= 2 * huge_exponent
+  claim is_proxy_for(result, scientific(value_of_digits(digits, 10), point - digits.size))
 
   // These count in the first place that's finer than any half float needs. All that matters from
   // that place on is whether there's a digit that isn't 0, so a single 1 stands for them all.
@@ -75,14 +87,28 @@ fn proxy_for_digits(digits: [u8], point: Int) -> Proxy {
     // Nothing overflows, since at most 29 digits are added, and each is worth less than 2^105.
     invariant 0 <= total <= (1 << 105) * min(max(whole_digits - (point - at), 0), 29)
     invariant 0 <= rest <= 1
+    invariant is_summary(total, rest, value_of_digits(digits[..at], 10), point - at + places + 1)
 
-    if digit == '0' { continue }
     power = point - at + places
-    if power > whole_digits + places { return beyond_every_half }
+    proof a_digit_extends_a_summary(total, rest, digits, at, power)
+    if digit == '0' { continue }
+    if power > whole_digits + places {
+      proof a_leading_digit_is_too_large(digits, at, point)
+      return beyond_every_half
+    }
+
     if power > 0 { total += powers_of_ten[power] * (digit - '0') } else { rest = 1 }
   }
 
-  proxy_for_fraction(total + rest, powers_of_ten[places + 1])
+  proxy = proxy_for_fraction(total + rest, powers_of_ten[places + 1])
+  proof a_summary_shares_a_proxy(
+    proxy,
+    total,
+    rest,
+    value_of_digits(digits, 10),
+    point - digits.size,
+  )
+  proxy
 }
 
 // Returns the fraction itself if it's a multiple of 2^-24, and otherwise the number halfway between
@@ -97,11 +123,22 @@ fn proxy_for_fraction(numerator: i128, denominator: i128) -> Proxy {
 }
 
 fn read_exponent(text: [u8]) -> Exponent? {
+  claim (result is none) == (parsed_int(text) is none)
+  claim if result is some(exponent) and parsed_int(text) is some(written) {
+    exponent == max(-huge_exponent, min(written, huge_exponent))
+  }
+
   (is_negative, digits) = split_sign(text)
   if not is_digits(digits) { return none }
 
   var size = 0
-  for digit in digits { size = min(size * 10 + (digit - '0'), huge_exponent) }
+  for at, digit in digits {
+    invariant 0 <= size <= huge_exponent
+    invariant size == min(value_of_digits(digits[..at], 10), huge_exponent)
+
+    size = min(size * 10 + (digit - '0'), huge_exponent)
+  }
+
   if is_negative { -size } else { size }
 }
 

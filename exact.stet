@@ -15,6 +15,21 @@ pub spec fn scientific(units: Int, exponent: Int) -> Fraction {
   Fraction { numerator: units * Int(10).power(exponent), denominator: Int(10).power(-exponent) }
 }
 
+// The number that a text such as "-1.25e3" spells, or none if it isn't a decimal.
+pub spec fn written_number(text: [u8]) -> Fraction? {
+  is_negative = text.starts_with("-")
+  unsigned = if is_negative or text.starts_with("+") { text[1..] } else { text }
+  (mantissa, exponent_text) = unsigned.cut(if unsigned.has('E') { 'E' } else { 'e' })
+  exponent = if exponent_text is some(written) { try parsed_int(written) } else { 0 }
+  (whole, after_point) = mantissa.cut('.')
+  fraction = after_point else ""
+  digits = whole + fraction
+  if digits.size == 0 or not every digit in digits { '0' <= digit <= '9' } { return none }
+
+  size = scientific(value_of_digits(digits, 10), exponent - fraction.size)
+  if is_negative { size.negated() } else { size }
+}
+
 pub spec fn Fraction.at_most(self, other: Fraction) -> Bool {
   @numerator * other.denominator <= other.numerator * @denominator
 }
@@ -74,4 +89,17 @@ pub spec fn Bound.at_most_root_of(self, x: Fraction) -> Bool {
 pub spec fn Bound.at_least_root_of(self, x: Fraction) -> Bool {
   :finite(end) = self else return self is :infinity
   end.numerator >= 0 and x.at_most(end.times(end))
+}
+
+// These check the definitions above on numbers that can be worked out by hand.
+pub proof fn examples() {
+  (half, third) =
+    (Fraction { numerator: 1, denominator: 2 }, Fraction { numerator: -1, denominator: 3 })
+  claim half.plus(third) == Fraction { numerator: 1, denominator: 6 }
+  claim half.minus(third) == Fraction { numerator: 5, denominator: 6 }
+  claim half.times(third.inverse()) == Fraction { numerator: -3, denominator: 2 }
+  claim third.at_most(half) and not half.at_most(third)
+  claim written_number("-1.25e1") == Fraction { numerator: -125, denominator: 10 }
+  claim written_number("+3E2") == Fraction { numerator: 300, denominator: 1 }
+  claim written_number("1e") is none
 }

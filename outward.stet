@@ -115,6 +115,9 @@ pub fn Interval.from_float(x: F64) -> Interval fails Problem {
 // Returns the narrowest interval that contains the exact value of a decimal, such as "0.1", "-3" or
 // "6.1e-5". It may have any number of digits.
 pub fn Interval.parse(text: Str) -> Interval fails Problem {
+  claim fails == (exact.written_number(text) is none)
+  claim if succeeds and exact.written_number(text) is some(x) { result.is_narrowest_with(x) }
+
   around_proxy(decimals.proxy_for_text(text) else fail :not_a_decimal)
 }
 
