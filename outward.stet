@@ -256,6 +256,7 @@ inline fn product(a: F32, b: F32) -> F32 {
 // Returns the whole line if the divisor contains zero, even as an end.
 pub inline fn Interval.divide(self, divisor: Interval) -> Interval {
   claim if divisor.contains(0.0) { result == Interval.whole() }
+  claim if divisor.has(Fraction { numerator: 0, denominator: 1 }) { result == Interval.whole() }
   claim every x: Fraction, y: Fraction {
     if @has(x) and divisor.has(y) and y.numerator != 0 { result.has(x.times(y.inverse())) }
   }
@@ -271,6 +272,8 @@ pub inline fn Interval.divide(self, divisor: Interval) -> Interval {
   // Dividing by `far` may be inf / inf. It goes first, so that its NaN is passed over.
   quotient = round_outward(lesser(low / far, low / near), greater(high / far, high / near))
   proof if not divisor.contains(0.0) {
+    float_errors.signs_agree(divisor.low())
+    float_errors.signs_agree(divisor.high())
     signs_are_exact(a, b, c, d)
     quotients_are_inside(self, divisor, low, high, near, far, quotient)
   }
@@ -321,6 +324,8 @@ pub inline fn Interval.sqrt(self) -> Interval fails Problem {
 inline fn round_outward(lower: F32, upper: F32) -> Interval {
   proved require not (lower > upper)
   claim result.clears(lower, upper)
+  claim if not lower.is_nan() { result.lower() == steps.down(F16.from_f32(lower)) }
+  claim if not upper.is_nan() { result.upper() == steps.up(F16.from_f32(upper)) }
 
   (least, greatest) = (greater(lower, -F32.infinity()), lesser(upper, F32.infinity()))
   low = steps.number_down(F16.from_f32(least))
