@@ -10,7 +10,7 @@ import ./exact { Bound, Fraction, bound_of }
 import ./proofs/float_errors { End, end_of, greater_end, is_between, lesser_end, product_or_zero }
 import ./steps
 
-part proofs/interval_lemmas
+part proofs/making_lemmas, proofs/operation_lemmas
 
 const negative_zero = 0x8000
 
