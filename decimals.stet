@@ -57,9 +57,7 @@ pub fn proxy_for_text(text: [u8]) -> Proxy? {
   proof {
     fraction = after_point else ""
     written = if exponent_text is some(spelled) { parsed_int(spelled) else 0 } else { 0 }
-    prove digits == whole + fraction
     huge_exponents_are_alike(size, digits, exponent - fraction.size, written - fraction.size)
-    negation_keeps_a_proxy(size, scientific(value_of_digits(digits, 10), written - fraction.size))
   }
 
   if is_negative { -size } else { size }
@@ -70,7 +68,6 @@ pub fn proxy_for_units(units: Int, unit_places: Int) -> Proxy {
   require 0 <= unit_places <= 18
   claim is_proxy_for(result, scientific(units, -unit_places))
 
-  proof the_table_has_powers(unit_places)
   size = proxy_for_fraction(max(i128(units), -i128(units)), powers_of_ten[unit_places])
   if units < 0 { -size } else { size }
 }
@@ -86,7 +83,8 @@ fn proxy_for_digits(digits: [u8], point: Int) -> Proxy {
   for at, digit in digits {
     // Nothing overflows, since at most 29 digits are added, and each is worth less than 2^105.
     invariant 0 <= total <= (1 << 105) * min(max(whole_digits - (point - at), 0), 29)
-    invariant 0 <= rest <= 1
+
+    // `total` and `rest` stand for the digits so far.
     invariant is_summary(total, rest, value_of_digits(digits[..at], 10), point - at + places + 1)
 
     power = point - at + places
@@ -133,7 +131,6 @@ fn read_exponent(text: [u8]) -> Exponent? {
 
   var size = 0
   for at, digit in digits {
-    invariant 0 <= size <= huge_exponent
     invariant size == min(value_of_digits(digits[..at], 10), huge_exponent)
 
     size = min(size * 10 + (digit - '0'), huge_exponent)

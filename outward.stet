@@ -83,7 +83,6 @@ pub fn Interval.new(lower: F16, upper: F16) -> Interval fails Problem {
   claim succeeds == (lower.to_f32() <= upper.to_f32())
   claim if succeeds { result.has_ends(lower.to_f32(), upper.to_f32()) }
 
-  proof steps.value_orders_floats(lower, upper)
   if steps.is_nan(lower) or steps.is_nan(upper) { fail :not_a_number }
   if lower.to_f32() > upper.to_f32() { fail :reversed_ends }
   between(without_negative_zero(lower), without_negative_zero(upper))
@@ -213,7 +212,6 @@ pub inline fn Interval.add(self, other: Interval) -> Interval {
 
   (a, b) = @ends()
   (c, d) = other.ends()
-  proof sums_keep_order(a, b, c, d)
   sum = round_outward(a + c, b + d)
   proof sums_are_inside(self, other, sum)
   sum
@@ -226,7 +224,6 @@ pub inline fn Interval.subtract(self, other: Interval) -> Interval {
 
   (a, b) = @ends()
   (c, d) = other.ends()
-  proof sums_keep_order(a, b, c, d)
   difference = round_outward(a - d, b - c)
   proof differences_are_inside(self, other, difference)
   difference

@@ -23,6 +23,7 @@ pub inline fn up(x: F16) -> F16 {
   claim if not x.to_f32().is_nan() { result.to_f32() >= x.to_f32() }
   claim if x.bits() == 0x7bff { result.bits() == 0x7c00 }  // From 65,504 to infinity.
 
+  // A step adds 1 to the rank.
   proof adjacent_ranks_are_neighbours(x, number_up(x))
   proof value_orders_floats(number_up(x), x)
   if is_nan(x) { x } else { number_up(x) }
@@ -35,6 +36,7 @@ pub inline fn down(x: F16) -> F16 {
   claim if not x.to_f32().is_nan() { result.to_f32() <= x.to_f32() }
   claim if x.bits() == 0xfbff { result.bits() == 0xfc00 }  // From -65,504 to negative infinity.
 
+  // A step takes 1 from the rank.
   proof adjacent_ranks_are_neighbours(number_down(x), x)
   proof value_orders_floats(x, number_down(x))
   if is_nan(x) { x } else { number_down(x) }
@@ -78,7 +80,6 @@ pub proof fn to_f32_is_value(x: F16) {
   claim to_f32_agrees(x)
 
   block_agrees(Int(x.bits()) / 4096)
-  prove to_f32_agrees(F16.from_bits(u16(Int(x.bits()) / 4096 * 4096 + Int(x.bits()) % 4096)))
 }
 
 pub spec fn to_f32_agrees(x: F16) -> Bool {

@@ -4,7 +4,7 @@ part of decimals
 
 proof fn the_table_has_powers(n: Int) {
   require 0 <= n < powers_of_ten.size
-  claim powers_of_ten[n] == Int(10).power(n) by { cases n }
+  claim powers_of_ten[n] == Int(10).power(n)
 }
 
 // `units` is a half float's value, which counts in 2^-24.
@@ -15,10 +15,6 @@ pub proof fn a_proxy_compares_alike(proxy: Proxy, x: Fraction, units: Int) {
 
   claim half.at_most(x) == (2 * units <= proxy)
   claim x.at_most(half) == (proxy <= 2 * units)
-}
-
-proof fn negation_keeps_a_proxy(proxy: Int, x: Fraction) {
-  claim is_proxy_for(proxy, x) == is_proxy_for(-proxy, x.negated())
 }
 
 spec fn ten_to(n: Int) -> Int { Int(10).power(n) }
@@ -56,9 +52,6 @@ proof fn a_digit_extends_a_summary(total: Int, rest: Int, digits: [u8], at: Int,
     is_summary(total + powers_of_ten[power] * digit, rest, after, power)
   }
 
-  prove digits[..at + 1][..at] == digits[..at]
-  prove after == before * 10 + digit
-  if 0 < power < powers_of_ten.size { the_table_has_powers(power) }
   one_more_digit(total, rest, before, digit, power)
 }
 
@@ -71,15 +64,6 @@ proof fn one_more_digit(total: Int, rest: Int, units: Int, digit: Int, power: In
   claim if power <= 0 {
     is_summary(total, if digit == 0 { rest } else { 1 }, units * 10 + digit, power)
   }
-
-  unfold is_summary(total, rest, units, power + 1)
-  if power > 0 {
-    prove ten_to(power + 1) == 10 * ten_to(power) and ten_to(power) == 10 * ten_to(power - 1)
-  } else if power < 0 {
-    prove ten_to(-power) == 10 * ten_to(-power - 1)
-  } else {
-    prove ten_to(power + 1) == 10 and ten_to(-power) == 1
-  }
 }
 
 proof fn a_summary_shares_a_proxy(proxy: Proxy, total: Int, rest: Int, units: Int, exponent: Int) {
@@ -91,10 +75,8 @@ proof fn a_summary_shares_a_proxy(proxy: Proxy, total: Int, rest: Int, units: In
   claim is_proxy_for(proxy, scientific(units, exponent))
 
   unfold is_summary(total, rest, units, power)
-  the_table_has_powers(places + 1)
   if power <= 0 {
     power_of_sum(10, -power, places + 1)
-    prove ten_to(exponent) == 1 and ten_to(-exponent) == ten_to(-power) * one
     finer_places_change_nothing(proxy, total, rest, units, ten_to(-power))
   } else {
     if exponent < 0 {
@@ -103,7 +85,6 @@ proof fn a_summary_shares_a_proxy(proxy: Proxy, total: Int, rest: Int, units: In
       power_of_sum(10, exponent, places + 1)
     }
 
-    prove ten_to(power) * ten_to(-exponent) == ten_to(exponent) * one
     equal_fractions_share_a_proxy(
       proxy,
       Fraction { numerator: total, denominator: one },
@@ -124,14 +105,7 @@ proof fn finer_places_change_nothing(proxy: Proxy, total: Int, rest: Int, units:
 
   // A step of 2^-24, in the units of `total`.
   step = one >> binary_places
-  if proxy == beyond_every_half {
-    prove total >= too_large * one
-  } else if proxy == -beyond_every_half {
-    prove total + 10 * rest <= -too_large * one
-  } else if proxy % 2 == 0 {
-    prove rest == 0 and total == proxy / 2 * step
-  } else {
-    prove (proxy - 1) / 2 * step <= total and total + 10 <= (proxy + 1) / 2 * step
+  if proxy % 2 != 0 {
     prove (proxy - 1) / 2 * step * scale < units < (proxy + 1) / 2 * step * scale
   }
 }
@@ -175,11 +149,6 @@ proof fn is_too_large(units: Int, n: Int, exponent: Int) {
 
   the_table_has_powers(whole_digits)
   power_grows_with_exponent(10, whole_digits, n + exponent)
-  if exponent >= 0 {
-    power_of_sum(10, n, exponent)
-  } else {
-    power_of_sum(10, n + exponent, -exponent)
-  }
 }
 
 proof fn is_too_small(units: Int, n: Int, exponent: Int) {
@@ -189,8 +158,6 @@ proof fn is_too_small(units: Int, n: Int, exponent: Int) {
 
   claim x.numerator == units and units * 100_000_000 < x.denominator
 
-  the_table_has_powers(8)
-  power_of_sum(10, n, 8)
   power_grows_with_exponent(10, n + 8, -exponent)
 }
 
@@ -204,18 +171,13 @@ proof fn huge_exponents_are_alike(proxy: Proxy, digits: [u8], used: Int, written
 
   claim is_proxy_for(proxy, scientific(units, written))
 
-  if used == written {
-    return
-  } else if units == 0 {
-    equal_fractions_share_a_proxy(proxy, scientific(units, used), scientific(units, written))
-  } else if used >= whole_digits {
+  if used == written or units == 0 { return }
+  if used >= whole_digits {
     is_too_large(units, 0, used)
     is_too_large(units, 0, written)
-    prove proxy == beyond_every_half
   } else {
     digits_are_under_a_power(digits)
     is_too_small(units, digits.size, used)
     is_too_small(units, digits.size, written)
-    prove proxy == 1
   }
 }

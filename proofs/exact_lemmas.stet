@@ -4,12 +4,6 @@ part of exact
 
 internal proof fn order_is_transitive(a: Bound, b: Bound, c: Bound) {
   claim if a.at_most(b) and b.at_most(c) { a.at_most(c) }
-
-  if a is :finite(x) and b is :finite(y) and c is :finite(z) { fractions_are_transitive(x, y, z) }
-}
-
-proof fn fractions_are_transitive(a: Fraction, b: Fraction, c: Fraction) {
-  claim if a.at_most(b) and b.at_most(c) { a.at_most(c) }
 }
 
 internal spec fn Bound.negated(self) -> Bound {
@@ -30,15 +24,6 @@ internal spec fn Bound.plus(self, other: Bound) -> Bound {
 internal proof fn plus_keeps_order(a: Bound, b: Bound, c: Bound, d: Bound) {
   require a.at_most(b), c.at_most(d)
   require (a is :finite(_) and c is :finite(_)) or (b is :finite(_) and d is :finite(_))
-  claim a.plus(c).at_most(b.plus(d))
-
-  if a is :finite(w) and b is :finite(x) and c is :finite(y) and d is :finite(z) {
-    fractions_add_in_order(w, x, y, z)
-  }
-}
-
-proof fn fractions_add_in_order(a: Fraction, b: Fraction, c: Fraction, d: Fraction) {
-  require a.at_most(b), c.at_most(d)
   claim a.plus(c).at_most(b.plus(d))
 }
 
@@ -62,8 +47,6 @@ proof fn times_keeps_order(a: Bound, b: Bound, factor: Bound) {
   claim if not factor.is_negative() { a.times(factor).at_most(b.times(factor)) }
   claim if factor.is_negative() { b.times(factor).at_most(a.times(factor)) }
 
-  order_is_transitive(zero(), a, b)
-  order_is_transitive(a, b, zero())
   if a is :finite(x) and b is :finite(y) and factor is :finite(z) {
     fractions_scale_in_order(x, y, z)
   }
@@ -86,20 +69,11 @@ internal proof fn ends_limit_a_product(a: Bound, x: Bound, b: Bound, factor: Bou
   times_keeps_order(a, x, factor)
   times_keeps_order(x, b, factor)
   order_is_transitive(limit, first, middle)
-  order_is_transitive(limit, last, middle)
-  order_is_transitive(middle, first, limit)
-  order_is_transitive(middle, last, limit)
 }
 
 internal proof fn squaring_keeps_order(a: Bound, b: Bound) {
   require zero().at_most(a), a.at_most(b)
   claim a.times(a).at_most(b.times(b))
-
-  order_is_transitive(zero(), a, b)
-  times_keeps_order(a, b, a)
-  times_keeps_order(a, b, b)
-  times_commutes(a, b)
-  order_is_transitive(a.times(a), a.times(b), b.times(b))
 }
 
 internal spec fn Bound.inverse(self) -> Bound {
@@ -109,8 +83,6 @@ internal spec fn Bound.inverse(self) -> Bound {
 proof fn inverse_reverses_order(a: Bound, b: Bound) {
   require a.is_positive(), a.at_most(b)
   claim b.is_positive() and b.inverse().at_most(a.inverse())
-
-  order_is_transitive(a, b, zero())
 }
 
 // If a divisor is between `near` and `far`, then a limit on dividing by both is a limit on dividing
@@ -130,14 +102,10 @@ internal proof fn ends_limit_a_quotient(
   claim if x.at_most(a) and first.at_most(limit) and last.at_most(limit) { quotient.at_most(limit) }
 
   inverse_reverses_order(near, y)
-  inverse_reverses_order(y, far)
-  times_commutes(a, far.inverse())
   times_commutes(a, y.inverse())
   times_commutes(a, near.inverse())
   ends_limit_a_product(far.inverse(), y.inverse(), near.inverse(), a, limit)
-  prove not y.inverse().is_negative()
   if a.at_most(x) { times_keeps_order(a, x, y.inverse()) }
   if x.at_most(a) { times_keeps_order(x, a, y.inverse()) }
   order_is_transitive(limit, a.times(y.inverse()), quotient)
-  order_is_transitive(quotient, a.times(y.inverse()), limit)
 }

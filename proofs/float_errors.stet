@@ -84,9 +84,7 @@ pub proof fn a_sum_is_covered(a: End, b: End, end: F16) {
 proof fn sum_error(x: F32, m: Int, y: F32, n: Int, end: F32, units: Int) {
   require is_scaled(x, m), is_scaled(y, n)
   claim (x + y).is_finite()
-  claim if is_scaled(end, units) and end + margin(end) < x + y { units <= m + n } by {
-    prove end < x + y
-  }
+  claim if is_scaled(end, units) and end + margin(end) < x + y { units <= m + n }
 
   claim if is_scaled(end, units) and end - margin(end) > x + y { units >= m + n } by {
     prove end > x + y
@@ -196,8 +194,6 @@ pub proof fn a_root_is_covered(a: End, x: Fraction, end: F16) {
   steps.to_f32_is_value(end)
   signs_agree(a)
   unfold stands_for(a.number, a.bound)
-  unfold is_clear_below(end, root)
-  unfold is_clear_above(end, root)
   if a.bound is :finite(p) and bound_of(end) is :finite(q) and not steps.is_nan(end) {
     root_error(a.number, p.numerator, end.to_f32(), q.numerator)
     exact.order_is_transitive(:finite(q.times(q)), a.bound, :finite(x))
@@ -207,18 +203,11 @@ pub proof fn a_root_is_covered(a: End, x: Fraction, end: F16) {
 
 proof fn root_error(x: F32, m: Int, end: F32, units: Int) {
   require is_scaled(x, m), is_scaled(end, units), x >= 0.0
-  claim if end + margin(end) < x.sqrt() and units > 0 { units * units <= m * one } by {
-    below_a_root(x, m, end, units)
-  }
+  claim if end + margin(end) < x.sqrt() and units > 0 { units * units <= m * one }
 
   claim if end - margin(end) > x.sqrt() { units >= 0 and units * units >= m * one } by {
     above_a_root(x, m, end, units)
   }
-}
-
-proof fn below_a_root(x: F32, m: Int, end: F32, units: Int) {
-  require is_scaled(x, m), is_scaled(end, units), x >= 0.0, end >= 0.0, end + margin(end) < x.sqrt()
-  claim units * units <= m * one
 }
 
 proof fn above_a_root(x: F32, m: Int, end: F32, units: Int) {
@@ -231,7 +220,6 @@ pub proof fn signs_agree(a: End) {
   claim (a.number > 0.0) == a.bound.is_positive() and (a.number < 0.0) == a.bound.is_negative()
 
   orders_agree(a, zero_end())
-  orders_agree(zero_end(), a)
 }
 
 pub spec fn zero_end() -> End { end_of(F16.from_bits(0)) }
@@ -239,8 +227,6 @@ pub spec fn zero_end() -> End { end_of(F16.from_bits(0)) }
 pub proof fn orders_agree(a: End, b: End) {
   claim (a.number <= b.number) == a.bound.at_most(b.bound)
 
-  unfold stands_for(a.number, a.bound)
-  unfold stands_for(b.number, b.bound)
   if a.bound is :finite(p) and b.bound is :finite(q) {
     steps.scaling_keeps_order(b.number, a.number, q.numerator, p.numerator)
   }

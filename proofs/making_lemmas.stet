@@ -8,7 +8,6 @@ proof fn widening_keeps_order(a: F16, b: F16) {
   claim (F64(a.to_f32()) < F64(b.to_f32())) == (steps.value(a) < steps.value(b))
 
   steps.to_f32_is_value(a)
-  steps.to_f32_is_value(b)
   steps.value_orders_floats(a, b)
 }
 
@@ -22,7 +21,6 @@ proof fn neighbours_are_narrowest(x: F64, nearest: F16, lower: F16, upper: F16) 
 
   claim F64(lower.to_f32()) <= x <= F64(upper.to_f32()) and lower.to_f32() <= upper.to_f32() by {
     steps.to_f32_is_value(nearest)
-    steps.value_orders_floats(lower, upper)
     steps.rounding_passes_no_half(x, lower)
     steps.rounding_passes_no_half(x, upper)
   }
@@ -36,10 +34,7 @@ proof fn neighbours_are_narrowest(x: F64, nearest: F16, lower: F16, upper: F16) 
     steps.rounding_passes_no_half(x, other)
     steps.value_orders_floats(lower, other)
     steps.value_orders_floats(other, upper)
-    if not steps.is_nan(other) {
-      widening_keeps_order(other, nearest)
-      widening_keeps_order(nearest, other)
-    }
+    if not steps.is_nan(other) { widening_keeps_order(other, nearest) }
   }
 }
 
@@ -79,7 +74,6 @@ proof fn a_float_compares_alike(proxy: decimals.Proxy, x: Fraction, half: F16) {
   }
 
   steps.to_f32_is_value(half)
-  prove -1e6 < as_float(proxy) < 1e6
   if steps.is_scaled(number, steps.value(half)) {
     decimals.a_proxy_compares_alike(proxy, x, steps.value(half))
     halving_keeps_order(proxy, number, steps.value(half))
@@ -101,7 +95,6 @@ proof fn a_half_is_its_own_proxy(x: F16) {
   claim is_its_own_proxy(x)
 
   block_is_its_own_proxy(Int(x.bits()) / 4096)
-  prove is_its_own_proxy(F16.from_bits(u16(Int(x.bits()) / 4096 * 4096 + Int(x.bits()) % 4096)))
 }
 
 proof fn block_is_its_own_proxy(block: Int) {

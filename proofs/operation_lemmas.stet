@@ -10,12 +10,6 @@ spec fn is_in_range(x: F32) -> Bool {
   -65_504.0 <= x <= 65_504.0 or x == F32.infinity() or x == -F32.infinity()
 }
 
-proof fn sums_keep_order(a: F32, b: F32, c: F32, d: F32) {
-  require is_in_range(a), is_in_range(b), is_in_range(c), is_in_range(d), a <= b, c <= d
-  claim not (a + c > b + d)
-  claim not (a - d > b - c)
-}
-
 proof fn roots_keep_order(a: F32, b: F32) {
   require 0.0 <= a <= b
   claim a.sqrt() <= b.sqrt()
@@ -52,7 +46,6 @@ proof fn differences_are_inside(xs: Interval, ys: Interval, difference: Interval
   } by {
     float_errors.subtracting_is_adding(a.number, d.number)
     float_errors.subtracting_is_adding(b.number, c.number)
-    float_errors.negation_swaps_ends(c, y, d)
     a_sum_is_inside(a, x, b, d.negated(), y.negated(), c.negated(), difference)
   }
 }
@@ -66,9 +59,9 @@ proof fn a_sum_is_inside(a: End, x: Fraction, b: End, c: End, y: Fraction, d: En
   exact.plus_keeps_order(a.bound, :finite(x), c.bound, :finite(y))
   exact.order_is_transitive(bound_of(sum.lower()), a.bound.plus(c.bound), :finite(x.plus(y)))
 
+  // The upper end is the mirror image.
   float_errors.a_sum_is_covered(b, d, sum.upper())
-  exact.plus_keeps_order(:finite(x), b.bound, :finite(y), d.bound)
-  exact.order_is_transitive(:finite(x.plus(y)), b.bound.plus(d.bound), bound_of(sum.upper()))
+  exact.plus_keeps_order(:finite(x), b.bound, :finite(y), d.bound)  // x + y <= b + d
 }
 
 proof fn products_are_inside(
@@ -87,10 +80,10 @@ proof fn products_are_inside(
   claim every x: Fraction, y: Fraction {
     if xs.has(x) and ys.has(y) { products.has(x.times(y)) }
   } by {
-    a_corner_is_inside(a, c, least, greatest, products)
-    a_corner_is_inside(a, d, least, greatest, products)
-    a_corner_is_inside(b, c, least, greatest, products)
-    a_corner_is_inside(b, d, least, greatest, products)
+    a_corner_is_inside(a, c, least, greatest, products)  // Both lower ends.
+    a_corner_is_inside(a, d, least, greatest, products)  // A lower end and an upper one.
+    a_corner_is_inside(b, c, least, greatest, products)  // An upper end and a lower one.
+    a_corner_is_inside(b, d, least, greatest, products)  // Both upper ends.
     corners_limit_a_product(a.bound, :finite(x), b.bound, c.bound, :finite(y), d.bound, products)
   }
 }
@@ -103,8 +96,6 @@ proof fn a_corner_is_inside(a: End, b: End, least: F32, greatest: F32, products:
   require least <= product_or_zero(a, b) <= greatest, products.clears(least, greatest)
   claim products.spans(a.bound.times(b.bound))
 
-  steps.further_is_clear_too(products.lower(), least, product_or_zero(a, b))
-  steps.further_is_clear_too(products.upper(), product_or_zero(a, b), greatest)
   float_errors.a_product_is_covered(a, b, products.lower())
   float_errors.a_product_is_covered(a, b, products.upper())
 }
@@ -128,9 +119,6 @@ proof fn corners_limit_a_product(
   exact.ends_limit_a_product(a, x, b, c, high)
   exact.ends_limit_a_product(a, x, b, d, low)
   exact.ends_limit_a_product(a, x, b, d, high)
-  exact.times_commutes(x, c)
-  exact.times_commutes(x, y)
-  exact.times_commutes(x, d)
   exact.ends_limit_a_product(c, y, d, x, low)
   exact.ends_limit_a_product(c, y, d, x, high)
 }
@@ -163,9 +151,6 @@ proof fn sizes_are_between(a: End, x: Fraction, b: End) {
 
   float_errors.negation_swaps_ends(a, x, b)
   exact.order_is_transitive(a.bound, :finite(x), :finite(size))
-  exact.order_is_transitive(b.negated().bound, :finite(x.negated()), :finite(size))
-  exact.order_is_transitive(:finite(size), b.bound, far.bound)
-  exact.order_is_transitive(:finite(size), a.negated().bound, far.bound)
 }
 
 proof fn a_square_is_inside(a: End, x: Fraction, b: End, squares: Interval) {
@@ -180,7 +165,6 @@ proof fn a_square_is_inside(a: End, x: Fraction, b: End, squares: Interval) {
   exact.order_is_transitive(bound_of(squares.lower()), a.bound.times(a.bound), :finite(x.times(x)))
 
   float_errors.a_product_is_covered(b, b, squares.upper())
-  exact.order_is_transitive(exact.zero(), a.bound, :finite(x))
   exact.squaring_keeps_order(:finite(x), b.bound)
   exact.order_is_transitive(:finite(x.times(x)), b.bound.times(b.bound), bound_of(squares.upper()))
 }
@@ -195,21 +179,14 @@ proof fn signs_are_exact(a: F32, b: F32, c: F32, d: F32) {
   claim if c > 0.0 { identical(a * sign, a) and identical(b * sign, b) }
   claim if c > 0.0 { identical(c.abs(), c) and identical(d.abs(), d) }
 
-  if c < 0.0 { prove sign == -1.0 } else { prove sign == 1.0 }
   a_sign_is_exact(a, sign)
   a_sign_is_exact(b, sign)
 }
 
 proof fn a_sign_is_exact(x: F32, sign: F32) {
-  claim if sign == -1.0 { identical(x * sign, -x) } by {
-    prove identical(sign, -F32(1))
-    prove identical(x * -1.0, -x)
-  }
+  claim if sign == -1.0 { identical(x * sign, -x) } by { prove identical(x * -1.0, -x) }
 
-  claim if sign == 1.0 { identical(x * sign, x) } by {
-    prove identical(sign, F32(1))
-    prove identical(x * 1.0, x)
-  }
+  claim if sign == 1.0 { identical(x * sign, x) } by { prove identical(x * 1.0, x) }
 }
 
 proof fn quotients_are_inside(
@@ -246,7 +223,6 @@ proof fn quotients_are_inside(
       greater_end(c, d),
       quotients,
     )
-    prove top.times(bottom.inverse()) == x.times(y.inverse())
   }
 }
 
@@ -258,10 +234,7 @@ proof fn stays_between(low: End, x: Fraction, high: End, is_negative: Bool) {
 
   claim is_between(lesser_end(a, b), member, greater_end(a, b))
 
-  (first, last) = if is_negative { (b, a) } else { (a, b) }
   float_errors.negation_swaps_ends(low, x, high)
-  exact.order_is_transitive(lesser_end(a, b).bound, first.bound, :finite(member))
-  exact.order_is_transitive(:finite(member), last.bound, greater_end(a, b).bound)
 }
 
 proof fn a_quotient_is_inside(
@@ -288,9 +261,6 @@ proof fn a_quotient_is_inside(
   float_errors.a_quotient_is_covered(low, near, lower)
   float_errors.a_quotient_is_covered(low, far, lower)
   steps.further_is_clear_too(lower, least, low.number / near.number)
-  if low.bound is :finite(_) {
-    steps.further_is_clear_too(lower, least, low.number / far.number)
-  }
 
   exact.ends_limit_a_quotient(
     low.bound,
@@ -304,10 +274,6 @@ proof fn a_quotient_is_inside(
 
   float_errors.a_quotient_is_covered(high, near, upper)
   float_errors.a_quotient_is_covered(high, far, upper)
-  steps.further_is_clear_too(upper, high.number / near.number, greatest)
-  if high.bound is :finite(_) {
-    steps.further_is_clear_too(upper, high.number / far.number, greatest)
-  }
 
   exact.ends_limit_a_quotient(
     high.bound,
@@ -325,7 +291,6 @@ proof fn members_are_negative(xs: Interval) {
     if xs.has(x) { x.numerator < 0 }
   } by {
     float_errors.signs_agree(xs.high())
-    exact.order_is_transitive(exact.zero(), :finite(x), xs.high().bound)
   }
 }
 
@@ -337,7 +302,6 @@ proof fn roots_are_inside(xs: Interval, roots: Interval) {
   claim every x: Fraction {
     if xs.has(x) and x.numerator >= 0 { roots.has_root_of(x) }
   } by {
-    float_errors.signs_agree(low)
     float_errors.signs_agree(high)
     float_errors.a_root_is_covered(low, x, roots.lower())
     float_errors.a_root_is_covered(high, x, roots.upper())

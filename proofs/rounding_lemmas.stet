@@ -26,6 +26,9 @@ internal proof fn a_step_down_is_clear(x: F32) {
 
   rounding_keeps_order(x, x)
   margins_round_back(low)
+
+  // The rounded number is one rank above `low`, unless both are negative infinity.
+  prove low.bits() == 0xfc00 or (is_finite(low) and rank(F16.from_f32(x)) == rank(low) + 1)
   rounding_keeps_order(x, low.to_f32() + margin(low.to_f32()))
 }
 
@@ -37,6 +40,9 @@ internal proof fn a_step_up_is_clear(x: F32) {
 
   rounding_keeps_order(x, x)
   margins_round_back(high)
+
+  // The rounded number is one rank below `high`, unless both are infinity.
+  prove high.bits() == 0x7c00 or (is_finite(high) and rank(F16.from_f32(x)) == rank(high) - 1)
   rounding_keeps_order(high.to_f32() - margin(high.to_f32()), x)
 }
 
@@ -87,7 +93,6 @@ proof fn margins_round_back(x: F16) {
   claim rounds_back(x)
 
   block_rounds_back(Int(x.bits()) / 4096)
-  prove rounds_back(F16.from_bits(u16(Int(x.bits()) / 4096 * 4096 + Int(x.bits()) % 4096)))
 }
 
 proof fn block_rounds_back(block: Int) {
@@ -103,7 +108,6 @@ proof fn a_half_rounds_to_itself(x: F16) {
   claim rounds_to_itself(x)
 
   block_rounds_to_itself(Int(x.bits()) / 4096)
-  prove rounds_to_itself(F16.from_bits(u16(Int(x.bits()) / 4096 * 4096 + Int(x.bits()) % 4096)))
 }
 
 proof fn block_rounds_to_itself(block: Int) {
@@ -143,10 +147,7 @@ proof fn rounding_keeps_size_order(x: F32, y: F32) {
   rounding_a_subnormal(x)
   rounding_a_subnormal(y)
   prove (x.bits() & 0x7fff_ffff) <= (y.bits() & 0x7fff_ffff) <= 0x7f80_0000
-  if y.abs() < smallest_normal {
-    prove x.abs() + 0.5 <= y.abs() + 0.5
-    prove (x.abs() + 0.5).bits() <= (y.abs() + 0.5).bits()
-  }
+  if y.abs() < smallest_normal { prove x.abs() + 0.5 <= y.abs() + 0.5 }
 }
 
 // The F32s just above 0.5 are 2^-24 apart, as the subnormal half floats are. So adding 0.5 rounds a

@@ -42,8 +42,6 @@ internal proof fn equal_floats_have_equal_bits(a: F16, b: F16) {
 
   value_orders_floats(a, b)
   value_orders_floats(b, a)
-  rank_orders_values(a, b)
-  rank_orders_values(b, a)
 }
 
 spec fn is_finite(x: F16) -> Bool { (x.bits() & magnitude_mask) < infinity_rank }
@@ -52,8 +50,5 @@ internal proof fn scaling_keeps_order(a: F32, b: F32, m: Int, n: Int) {
   require is_scaled(a, m), is_scaled(b, n)
   claim (m < n) == (a < b)
 
-  prove if m < n { a < b }
   prove if a < b { F64(a) < F64(b) }
-  prove if m == n { F64(a) == F64(b) }
-  prove if m > n { a > b }
 }
