@@ -50,21 +50,29 @@ To step a half float yourself, `import local/outward/steps`, and call `steps.up(
 An interval doesn't know where it came from, so `x.subtract(x)` is about twice as wide as `x`. A formula that uses a value several times may get a wider interval than its real error.
 
 ## Speed
-An interval takes four bytes, and the operations don't allocate. A loop over lists of intervals is vectorized. On one core with AVX2, bench/main.stet measured 2 to 5 ns an operation over a million intervals, and about 23 ns where each operation waits for the one before.
+An interval takes four bytes, and the operations don't allocate. A loop over lists of intervals is vectorized. On one core with AVX2, bench/main.stet measured 1.5 to 4 ns an operation over a million intervals, and about 23 ns where each operation waits for the one before.
 
 ## What's proved, and what isn't
 **Proved**
+- For all six operations, the exact result is inside the interval, whichever rational members of the inputs you pick. That includes intervals with infinite ends. It leaves out only a zero divisor and the root of a negative number, which have no result.
+- Every interval's lower end is at most its upper end, and neither is NaN. A zero end is the positive zero, so `==` is true exactly when the ends are the same numbers.
 - Stepping up never gives a smaller number, stepping down never gives a larger one, and neither skips a half float. A step stands still only at a NaN or at the infinity that it's heading for. Stepping up from 65,504 gives infinity.
-- An interval made from one half float has that value at both ends, and only a NaN is refused.
-- Dividing by an interval for which `contains(0.0)` is true gives the whole line.
+- An interval made from one half float contains that value and no other, and only a NaN is refused.
+- A float, a `Decimal` or a decimal text gets the narrowest interval that contains its exact value, however many digits the text has and whatever its exponent. Only a NaN, or text that isn't a decimal, is refused.
+- `new` gives the ends that it's given, and fails exactly when they're NaN or reversed. `hull` gives the lesser lower end and the greater upper end.
+- Dividing by an interval that contains zero gives the whole line.
 - A square root fails exactly when the upper end is negative.
+- Nothing in the package panics, and no rule is left to a check at run time.
 
-The first two go by IEEE 754's definition of a bit pattern. That `half` puts the patterns in the same order, and agrees on which are NaNs, is tested, on all 65,536.
+The claims are in outward.stet and steps.stet. They're written in the unrounded arithmetic of exact.stet, and proofs/ has their lemmas. They go by IEEE 754's definition of a bit pattern, which is proved to be the number that `to_f32` gives.
 
-**Checked at run time**
-- Whenever an interval is made, its lower end is at most its upper end, and neither is NaN. Only a bug in this package could fail that check, and it would panic.
+**Where the proofs stop**
+- The members in the claims are fractions of any size, and a root is compared by squaring the ends. An irrational member is a limit of such fractions, and an interval includes its ends, so its result is inside too. That last step isn't machine-checked.
+- Which texts are decimals, and what they mean, is defined by `written_number` in exact.stet. It splits a text in the same way as the code does, so the tests also check that with examples.
+- `from_decimal` is generic. The function that does its work is proved for 0 to 18 places, and the call of that function for a `Decimal(3)`.
+- The proofs are about the source, and take floats to follow IEEE 754.
 
 **Only tested**
-- The exact result is inside the interval. The operations are compared with exact arithmetic and with a plain version, on random intervals and on every pair of intervals whose ends are awkward, such as zero, subnormals and infinities. Square and square root are also tried on every half float. slow/every_pair.stet tries the other four on all four billion pairs of finite ones, which takes about a minute of processor time once it's built.
-- Decimals and floats get the narrowest interval. Text and floats are tried at every half float, and just beside it.
-- Reversed ends, hulls, `contains`, widths, midpoints and printing.
+- That an operation's result is as narrow as the spec says. Each end is proved to move exactly one step after it's rounded, but a needlessly wide pair of single-precision ends would still pass. So the operations are compared with a plain version, on random intervals and on every pair of intervals whose ends are awkward, such as zero, subnormals and infinities. Square and square root are also tried on every half float.
+- That optimized code gives the same answers. test/vector_loops.sh builds a loop over lists for each operation, checks that it's vectorized, and compares it with the plain version on those awkward pairs and 200,000 random ones. slow/every_pair.stet checks that the exact result of the four binary operations is inside, on all four billion pairs of finite half floats. It takes over a minute of processor time, so run it by hand.
+- Widths, midpoints, printing, and which `Problem` a refusal gives.
