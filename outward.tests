@@ -1,4 +1,6 @@
+import random
 import ./tests/helpers { inf, number, span, tiny }
+import ./tests/samples { awkward_intervals, random_interval }
 
 test "an interval made from one half float contains exactly that value" {
   for bits in 0..=0xffff {
@@ -66,6 +68,34 @@ expect width_and_midpoint(-65_504.0, 65_504.0) == (131_008.0, 0.0)
 expect width_and_midpoint(1.0, inf) == (inf, inf)
 expect width_and_midpoint(-inf, 1.0) == (inf, -inf)
 expect width_and_midpoint(-inf, inf) == (inf, 0.0)
+
+test "reading back an interval with awkward ends" {
+  for x in awkward_intervals() { check_readings(x) }
+}
+
+test "reading back a random interval" (seed: u64) {
+  var rng = random.new(seed)
+  for _ in 0..100 { check_readings(random_interval(edit rng)) }
+}
+
+fn check_readings(x: Interval) {
+  (lower, upper) = (number(x.lower()), number(x.upper()))
+  expect x.contains(lower) and x.contains(upper) and x.contains(x.midpoint())
+  expect lower == -inf or not x.contains(lower.nextafter(-inf))
+  expect upper == inf or not x.contains(upper.nextafter(inf))
+  expect x.contains(-inf) == (lower == -inf) and x.contains(inf) == (upper == inf)
+  if not lower.is_finite() or not upper.is_finite() {
+    expect x.width() == if lower == upper { 0.0 } else { inf }
+    return
+  }
+
+  // These are integers, so nothing is rounded.
+  (low, high) = (count_tinies(lower), count_tinies(upper))
+  expect x.width() == F64(high - low) * tiny
+  expect x.midpoint() == F64(low + high) * tiny / 2.0
+}
+
+fn count_tinies(x: F64) -> Int { (x / tiny).to_int() else panic("it's a finite half float") }
 
 expect "{span(-100.0, 0.0)}" == "[-100, 0]"
 expect "{span(tiny, 1.5)}" == "[0.000000059604644775390625, 1.5]"
