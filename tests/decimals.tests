@@ -39,6 +39,42 @@ test "other text is refused" {
 
 expect Interval.parse(each("NaN", "inf", "Infinity", "0x10", "9e9x")) fails :not_a_decimal
 
+// The parser and its claim both split a text at its `e` and its point, so they could share a
+// mistake. This reads from left to right instead.
+type Place = start | signed | bare_point | whole | fraction | after_e | exponent_sign | exponent
+
+table next_place(place: Place, byte: u8) -> Place? {
+  :start                                  | '+' or '-' => :signed
+  :start or :signed                       | '.'        => :bare_point
+  :start or :signed or :whole             | '0'..='9'  => :whole
+  :whole                                  | '.'        => :fraction
+  :bare_point or :fraction                | '0'..='9'  => :fraction
+  :whole or :fraction                     | 'e' or 'E' => :after_e
+  :after_e                                | '+' or '-' => :exponent_sign
+  :after_e or :exponent_sign or :exponent | '0'..='9'  => :exponent
+  _                                       | _          => none
+}
+
+fn is_decimal(text: Str) -> Bool {
+  var place = Place.start
+  for byte in text.bytes { place = next_place(place, byte) else return false }
+  place is :whole | :fraction | :exponent
+}
+
+test "a short text is accepted exactly when it's a decimal" {
+  var texts: List<Text> = [""]
+  for _ in 1..=6 {
+    texts = texts.flat_map(text => "07.eE+-".char_list().map(last => "{text}{last}"))
+    for text in texts {
+      if is_decimal(text) {
+        _ = Interval.parse(text)
+      } else {
+        expect Interval.parse(text) fails :not_a_decimal
+      }
+    }
+  }
+}
+
 test "every half float is told apart from the decimals just beside it" {
   for bits in 1..0x7c00 {
     [below, x, above] = [bits - 1, bits, bits + 1].map(n => number(F16.from_bits(u16(n))))
