@@ -1,9 +1,9 @@
 # Notes
 
 ## Open questions about the spec
-- **Should a result step past zero when it can't be negative?** The spec has every operation step both ends, so that's what they do. The square of [0, 1] therefore starts at -2^-24, and so does its root.
-- **What is the square root of an interval with negative members?** They're left out, since they have no real root. If they were refused, `sqrt(x² + y²)` would fail near zero because of the step above. If every member is negative, the call fails.
-- **Is an infinity a "half float" that an interval can be made from?** It's taken to be, so `[inf, inf]` is an interval. It has no real members, so nothing is promised of arithmetic on it but a valid interval. A NaN is refused.
+- **Should a result step past zero when it can't be negative?** The spec has every operation step both ends, so that's what they do. The square of [0, 1] therefore starts at -2^-24, and so does its root. The alternative is to stop the lower end of a square or a root at zero.
+- **What is the square root of an interval with negative members?** They're left out, since they have no real root. If they were refused, `sqrt(x² + y²)` would fail near zero because of the step above. If every member is negative, the call fails. The cost is a narrow answer where there's no real one: the root of 1 - 1.0001 is about [0, 0.00024], and that of -1e-9 is a step either side of zero. The alternative is to fail on any negative member, and to offer today's root under another name.
+- **Is an infinity a "half float" that an interval can be made from?** It's taken to be, so `[inf, inf]` is an interval. It has no real members, so nothing is promised of arithmetic on it but a valid interval. A NaN is refused. The cost is that an overflowed input looks exact: 70,000 rounded to a half float gets a width of 0, and 1000 divided by it is a step either side of zero, which misses 1000 / 70,000. The alternatives are to refuse an infinity, or to make it [65504, inf], which would break rule 4 for it.
 - **What is the midpoint of an unbounded interval?** It's the infinite end, or 0 for the whole line.
 
 ## Rules that must always hold

@@ -39,7 +39,7 @@ Each is the narrowest interval that does so. A NaN, reversed ends or text that i
 |-|-|
 | `x.add(y)`, `x.subtract(y)`, `x.multiply(y)` | A result that overflows gets an infinite end |
 | `x.divide(y)` | The whole line, if `y` contains zero |
-| `x.square()` | Narrower than `x.multiply(x)` when `x` has members on both sides of zero |
+| `x.square()` | Never wider than `x.multiply(x)`, and often narrower when `x` has members on both sides of zero |
 | `x.sqrt()` | Leaves out negative members, and fails if they all are |
 | `x.lower()`, `x.upper()` | The ends, as `half.F16` |
 | `x.width()`, `x.midpoint()` | Exact, as F64 |
@@ -49,12 +49,16 @@ To step a half float yourself, `import local/outward/steps`, and call `steps.up(
 
 An interval doesn't know where it came from, so `x.subtract(x)` is about twice as wide as `x`. A formula that uses a value several times may get a wider interval than its real error.
 
+A narrow result can mislead you in two cases:
+- **An input has already overflowed.** `point` and `from_float` turn an infinity into `[Infinity, Infinity]`, which has a width of 0 and no real members. 1000 divided by it is a step either side of zero, whatever the number was before it overflowed. Pass the number itself, or use `Interval.new` to make `[65504, Infinity]`.
+- **A root may not exist.** `sqrt` leaves out negative members without saying so, and the root of 1 - 1.0001 comes back as about [0, 0.00024]. If that matters, look at `x.lower()` first.
+
 ## Speed
 An interval takes four bytes, and the operations don't allocate. A loop over lists of intervals is vectorized. On one core with AVX2, bench/main.stet measured 1.5 to 4 ns an operation over a million intervals, and about 23 ns where each operation waits for the one before.
 
 ## What's proved, and what isn't
 **Proved**
-- For all six operations, the exact result is inside the interval, whichever rational members of the inputs you pick. That includes intervals with infinite ends. It leaves out only a zero divisor and the root of a negative number, which have no result.
+- For all six operations, the exact result is inside the interval, whichever rational members of the inputs you pick. That includes intervals with infinite ends, though an infinity isn't itself such a member. It leaves out a zero divisor and the root of a negative number, which have no result.
 - Every interval's lower end is at most its upper end, and neither is NaN. A zero end is the positive zero, so `==` is true exactly when the ends are the same numbers.
 - Stepping up never gives a smaller number, stepping down never gives a larger one, and neither skips a half float. A step stands still only at a NaN or at the infinity that it's heading for. Stepping up from 65,504 gives infinity.
 - An interval made from one half float contains that value and no other, and only a NaN is refused.
@@ -68,11 +72,11 @@ The claims are in outward.stet and steps.stet. They're written in the unrounded 
 
 **Where the proofs stop**
 - The members in the claims are fractions of any size, and a root is compared by squaring the ends. An irrational member is a limit of such fractions, and an interval includes its ends, so its result is inside too. That last step isn't machine-checked.
-- Which texts are decimals, and what they mean, is defined by `written_number` in exact.stet. It splits a text in the same way as the code does, so the tests also check that with examples.
+- Which texts are decimals, and what they mean, is defined by `written_number` in exact.stet. It splits a text in the same way as the code does, so the tests also check that with examples, and compare short texts with a separate grammar.
 - `from_decimal` is generic. The function that does its work is proved for 0 to 18 places, and the call of that function for a `Decimal(3)`.
 - The proofs are about the source, and take floats to follow IEEE 754.
 
 **Only tested**
 - That an operation's result is as narrow as the spec says. Each end is proved to move exactly one step after it's rounded, but a needlessly wide pair of single-precision ends would still pass. So the operations are compared with a plain version, on random intervals and on every pair of intervals whose ends are awkward, such as zero, subnormals and infinities. Square and square root are also tried on every half float.
 - That optimized code gives the same answers. test/vector_loops.sh builds a loop over lists for each operation, checks that it's vectorized, and compares it with the plain version on those awkward pairs and 200,000 random ones. slow/every_pair.stet checks that the exact result of the four binary operations is inside, on all four billion pairs of finite half floats. It takes over a minute of processor time, so run it by hand.
-- Widths, midpoints, printing, and which `Problem` a refusal gives.
+- Widths, midpoints, `contains` on an interval of more than one value, printing, and which `Problem` a refusal gives.

@@ -278,7 +278,7 @@ pub inline fn Interval.divide(self, divisor: Interval) -> Interval {
   if divisor.contains(0.0) { Interval.whole() } else { quotient }
 }
 
-// This is narrower than `x.multiply(x)` if `x` contains zero, since both factors are one number.
+// Both factors are one number, so this can be narrower than `x.multiply(x)` if `x` straddles zero.
 pub inline fn Interval.square(self) -> Interval {
   claim every x: Fraction {
     if @has(x) { result.has(x.times(x)) }
