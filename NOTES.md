@@ -1,19 +1,18 @@
 # Notes
 
 ## Open questions about the spec
-- **Should a result step past zero when it can't be negative?** The spec has every operation step both ends, so that's what they do. The square of [0, 1] therefore starts at -2^-24, and so does its root. The alternative is to stop the lower end of a square or a root at zero.
-- **What is the square root of an interval with negative members?** They're left out, since they have no real root. If they were refused, `sqrt(x² + y²)` would fail near zero because of the step above. If every member is negative, the call fails. The cost is a narrow answer where there's no real one: the root of 1 - 1.0001 is about [0, 0.00024], and that of -1e-9 is a step either side of zero. The alternative is to fail on any negative member, and to offer today's root under another name.
-- **Is an infinity a "half float" that an interval can be made from?** It's taken to be, so `[inf, inf]` is an interval. It has no real members, so nothing is promised of arithmetic on it but a valid interval. A NaN is refused. The cost is that an overflowed input looks exact: 70,000 rounded to a half float gets a width of 0, and 1000 divided by it is a step either side of zero, which misses 1000 / 70,000. The alternatives are to refuse an infinity, or to make it [65504, inf], which would break rule 4 for it.
-- **What is the midpoint of an unbounded interval?** It's the infinite end, or 0 for the whole line.
+None.
 
 ## Rules that must always hold
-1. Whichever members of the inputs I pick, the exact real result is inside the interval that I get back.
+1. Whichever members of the inputs I pick, the exact real result is inside the interval that I get back. That goes for the six operations, and for a sum, a dot product, a layer and a ReLU.
 2. An interval's lower end is never above its upper end, and neither end is ever NaN.
 3. Stepping down never gives a larger number, and stepping up never gives a smaller one. Stepping up from 65,504 gives infinity.
 4. An interval made from one half float contains that value and no other.
 5. An interval made from a decimal contains the number that I wrote, however many digits it has.
 6. Dividing by an interval that contains zero gives the whole line.
-7. An operation gives away no more than it has to by the spec: each end is one step from the rounded result.
+7. Each of the six operations gives away no more than it has to by the spec: each end is one step from the rounded result.
+8. A sum, a dot product or a layer gives the narrowest interval that meets rule 1, lone infinities aside, so reordering its terms never changes it.
+9. No member is further from my answer than the error bound says.
 
 ## Other rules
 - A zero end is always the positive zero, and so is a step that lands on zero.
@@ -22,3 +21,20 @@
 - `contains` is true of an infinite end, and never of a NaN.
 - A decimal may have a sign, a point with digits on either side, and an `e` or `E` exponent. Spaces, commas and words such as `inf` are refused. One beyond 65,504 gets [65504, inf].
 - An interval with equal ends has a width of 0, even if they're infinite.
+- Squares and roots step both ends, even past zero, so the square of [0, 1] starts at -2^-24, and so does its root.
+- A root leaves out negative members, and fails if every member is negative.
+- An infinity can be made into a point, [inf, inf] or [-inf, -inf], which is a *lone infinity*. It has no real members, so the six operations promise nothing for it but a valid interval.
+- The midpoint of an unbounded interval is its infinite end, or 0 for the whole line.
+
+### Sums, dot products and each output of a layer
+- Each entry's member is chosen separately, even where an interval appears twice.
+- The result is rounded once, after the bias is added, and isn't stepped. An exact end that is a half float stays as it is.
+- Only the final result can overflow or underflow, and there's no limit on length. A result above 65,504 gets [65504, inf], and likewise below -65,504.
+- Zero times an unbounded interval is exactly zero.
+- A lone infinity has already overflowed, so every result that uses one is the whole line, even where it's multiplied by zero.
+- An empty sum or dot product is [0, 0]. With no inputs, empty rows give their biases, unless a bias is a lone infinity. No rows give no outputs, whatever the inputs are.
+- Lengths that don't match fail with `mismatched_lengths`: the two lists of a dot product, any row against the inputs, or the biases against the rows.
+
+### ReLU and the error bound
+- ReLU makes each negative end zero, and steps nothing. So it keeps [inf, inf], and turns [-inf, -inf] into [0, 0].
+- The error bound is the exact greatest distance from the answer to any member. It's infinite if either end is infinite, or if the answer is infinite or NaN.
