@@ -68,8 +68,15 @@ pub fn proxy_for_units(units: Int, unit_places: Int) -> Proxy {
   require 0 <= unit_places <= 18
   claim is_proxy_for(result, scientific(units, -unit_places))
 
-  size = proxy_for_fraction(max(i128(units), -i128(units)), powers_of_ten[unit_places])
-  if units < 0 { -size } else { size }
+  proxy_for_ratio(units, powers_of_ten[unit_places])
+}
+
+pub fn proxy_for_ratio(numerator: i128, denominator: i128) -> Proxy {
+  require numerator > i128.min_value(), 0 < denominator <= powers_of_ten[places + 1]
+  claim is_proxy_for(result, Fraction { numerator, denominator })
+
+  size = proxy_for_fraction(numerator.abs(), denominator)
+  if numerator < 0 { -size } else { size }
 }
 
 // The decimal point comes after `point` digits, which may be outside the ones that are given.

@@ -1,0 +1,49 @@
+// Adds up products of half floats with no rounding and no overflow.
+//
+// A half float is a whole number of 2^-24s, so a product of two is a whole number of 2^-48s, and
+// takes up to 80 bits. The longest list has 2^48 items, whose total is just too large for an i128.
+
+import half { F16 }
+import ./decimals { Proxy }
+
+// Infinity counts as 65,536, which is beyond every finite half float.
+pub const infinite_units = 1 << 40
+pub type Units = Int where -infinite_units <= it <= infinite_units
+
+// Returns how many times 2^-24 goes into `x`, which isn't a NaN.
+pub inline fn units(x: F16) -> Int {
+  line = lines[Int(x.bits() >> 10)]
+  line.start + line.step * Int(x.bits() & 1023)
+}
+
+// The 1,024 half floats that share a sign and an exponent are evenly spaced.
+type Line { start: Units, step: i32 }
+
+const lines: List<Line> = List.filled_by(64, top => line_for(top >= 32, top % 32))
+
+fn line_for(is_negative: Bool, exponent: Int) -> Line {
+  require 0 <= exponent < 32
+
+  step = (1 << max(exponent - 1, 0)) * if is_negative { -1 } else { 1 }
+  Line { start: if exponent == 0 { 0 } else { 1024 * step }, step: i32(step) }
+}
+
+// This is far beyond every half float, yet small enough that a test can reach it.
+const carry: i128 = 1 << 96
+
+// A whole number of 2^-48s, which is `carries` times `carry`, plus `rest`.
+pub type Tally { carries: Int, rest: i128 } where -carry < rest < carry
+
+pub inline fn Tally.zero() -> Tally { Tally { carries: 0, rest: 0 } }
+
+pub inline fn Tally.plus(self, product: i128) -> Tally {
+  rest = @rest + product
+  if rest >= carry { return Tally { carries: @carries + 1, rest: rest - carry } }
+  if rest <= -carry { return Tally { carries: @carries - 1, rest: rest + carry } }
+  Tally { carries: @carries, rest }
+}
+
+pub fn Tally.proxy(self) -> Proxy {
+  // Two carries outweigh any rest, and put the number beyond every half float, as more would.
+  decimals.proxy_for_ratio(carry * @carries.clamp(-2, 2) + @rest, 1 << 48)
+}
