@@ -9,8 +9,9 @@ import ./decimals
 import ./exact { Bound, Fraction, bound_of }
 import ./proofs/float_errors { End, end_of, greater_end, is_between, lesser_end, product_or_zero }
 import ./steps
+import ./tallies { Tally, infinite_units }
 
-part proofs/making_lemmas, proofs/operation_lemmas
+part layers, proofs/making_lemmas, proofs/operation_lemmas
 
 const negative_zero = 0x8000
 

@@ -11,3 +11,6 @@ pub fn span(lower: F64, upper: F64) -> Interval {
 }
 
 pub fn number(x: F16) -> F64 { F64(x.to_f32()) }
+
+// The interval that contains just one number, which is a half float.
+pub fn exactly(x: F64) -> Interval { span(x, x) }

@@ -41,6 +41,44 @@ fn widened(results: [F32]) -> Ends {
   Ends { lower: halves[max(below, 0)], upper: halves[min(above, halves.size - 1)] }
 }
 
+pub fn sum(terms: [Ends]) -> Ends {
+  dot(terms, List.filled(terms.size, Ends { lower: 1.0, upper: 1.0 }))
+}
+
+// The product of two half floats is exact in an F32, and a test's totals fit in an i128.
+pub fn dot(xs: [Ends], ys: [Ends]) -> Ends {
+  infinity = F32.infinity()
+  if (xs + ys).any(x => x.lower == infinity or x.upper == -infinity) {
+    return Ends { lower: -infinity, upper: infinity }
+  }
+
+  var least = List<F32>(), greatest = List<F32>()
+  for at, x in xs {
+    products = at_corners(x, ys[at], (a, b) => if a == 0.0 or b == 0.0 { 0.0 } else { a * b })
+    least.push(products.sorted()[0])
+    greatest.push(products.sorted()[3])
+  }
+
+  Ends { lower: total_rounded_down(least), upper: -total_rounded_down(greatest.map(x => -x)) }
+}
+
+// Returns the greatest half float that isn't above the exact total.
+fn total_rounded_down(terms: [F32]) -> F32 {
+  if terms.has(-F32.infinity()) { return -F32.infinity() }
+
+  var total: i128 = 0
+  for term in terms { total += scaled(term) }
+  above = halves.partition_point(x => if x.is_finite() { scaled(x) <= total } else { x < 0.0 })
+  halves[above - 1]
+}
+
+// Returns `x` times 2^48, which has to be a whole number.
+fn scaled(x: F32) -> i128 {
+  whole = F64(x).floor().to_int() else panic("it's finite")
+  part = ((F64(x) - F64(whole)) * F64(1 << 48)).to_int() else panic("it's finite")
+  i128(whole) * (1 << 48) + part
+}
+
 // Every half float but the NaNs, in order.
 const halves: List<F32> = list_halves()
 

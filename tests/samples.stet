@@ -32,6 +32,30 @@ pub fn random_interval(edit rng: random.Rng) -> Interval {
   }
 }
 
+// A list whose ends have much the same size, so that its terms cancel and its total is often in
+// range. A few lists also have awkward intervals.
+pub fn random_terms(edit rng: random.Rng, count: Int) -> List<Interval> {
+  scale = F64(2).powi(rng.below(40) - 24)
+  awkward = if rng.below(4) == 0 { awkward_intervals() } else { [] }
+
+  var terms = List<Interval>()
+  for _ in 0..count {
+    if rng.below(8) == 0 and rng.choice(awkward) is some(term) {
+      terms.push(term)
+      continue
+    }
+
+    term = Interval.from_float((rng.float() * 2.0 - 1.0) * scale)
+    terms.push(match rng.below(4) {
+      0 => term.hull(Interval.from_float((rng.float() * 2.0 - 1.0) * scale))
+      1 => term
+      else => Interval.point(term.lower())
+    })
+  }
+
+  terms
+}
+
 pub fn ends(x: Interval) -> Ends {
   Ends { lower: x.lower().to_f32(), upper: x.upper().to_f32() }
 }

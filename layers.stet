@@ -1,0 +1,62 @@
+// Bounds the long sums of a model layer. They're added up exactly, and only the result is rounded.
+
+part of outward
+
+// Returns the narrowest interval that contains every sum of members, or the whole line if a term is
+// a lone infinity.
+pub fn Interval.sum(terms: [Interval]) -> Interval {
+  var total = Total.zero()
+  for term in terms { total = total.plus_product(term, one()) }
+  total.rounded()
+}
+
+inline fn one() -> Interval { Interval { lower_bits: 0x3c00, upper_bits: 0x3c00 } }
+
+// The least and the greatest that a sum of products can be. A side that's open has no bound, and
+// its tally isn't used.
+type Total { least: Tally, greatest: Tally, is_open_below: Bool, is_open_above: Bool }
+
+inline fn Total.zero() -> Total {
+  Total { least: Tally.zero(), greatest: Tally.zero(), is_open_below: false, is_open_above: false }
+}
+
+inline fn Total.plus_product(self, x: Interval, y: Interval) -> Total {
+  (a, b) = x.units()
+  (c, d) = y.units()
+
+  // An infinite end counts as 65,536 here, which is a member. That changes no bound that exists.
+  least = min(i128(a) * if a < 0 { d } else { c }, i128(b) * if b < 0 { d } else { c })
+  greatest = max(i128(a) * if a < 0 { c } else { d }, i128(b) * if b < 0 { c } else { d })
+
+  var is_open_below = @is_open_below, is_open_above = @is_open_above
+  if max(max(b, d), -min(a, c)) == infinite_units {
+    has_overflowed = x.is_lone_infinity() or y.is_lone_infinity()
+    is_open_below |= has_overflowed or grows_without_bound(-b, -a, c, d)
+    is_open_above |= has_overflowed or grows_without_bound(a, b, c, d)
+  }
+
+  Total {
+    least: @least.plus(least),
+    greatest: @greatest.plus(greatest),
+    is_open_below,
+    is_open_above,
+  }
+}
+
+// Whether [a, b] times [c, d] has no upper bound. That takes an infinite end, and a member of the
+// other factor that has its sign.
+inline fn grows_without_bound(a: Int, b: Int, c: Int, d: Int) -> Bool {
+  (max(b, d) == infinite_units and min(b, d) > 0)
+    or (min(a, c) == -infinite_units and max(a, c) < 0)
+}
+
+fn Total.rounded(self) -> Interval {
+  whole = Interval.whole()
+  below = if @is_open_below { whole } else { around_proxy(@least.proxy()) }
+  above = if @is_open_above { whole } else { around_proxy(@greatest.proxy()) }
+  between(below.lower(), above.upper())
+}
+
+inline fn Interval.units(self) -> (Int, Int) { (tallies.units(@lower()), tallies.units(@upper())) }
+
+inline fn Interval.is_lone_infinity(self) -> Bool { @lower_bits == 0x7c00 or @upper_bits == 0xfc00 }
