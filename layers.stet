@@ -10,6 +10,22 @@ pub fn Interval.sum(terms: [Interval]) -> Interval {
   total.rounded()
 }
 
+// Returns the narrowest interval that contains every dot product of members, or the whole line if
+// an entry is a lone infinity.
+pub fn Interval.dot(xs: [Interval], ys: [Interval]) -> Interval fails Problem {
+  if xs.size != ys.size { fail :mismatched_lengths }
+  biased_dot(zero(), xs, ys)
+}
+
+fn biased_dot(bias: Interval, xs: [Interval], ys: [Interval]) -> Interval {
+  require xs.size == ys.size
+
+  var total = Total.zero().plus_product(bias, one())
+  for at, x in xs { total = total.plus_product(x, ys[at]) }
+  total.rounded()
+}
+
+inline fn zero() -> Interval { Interval { lower_bits: 0, upper_bits: 0 } }
 inline fn one() -> Interval { Interval { lower_bits: 0x3c00, upper_bits: 0x3c00 } }
 
 // The least and the greatest that a sum of products can be. A side that's open has no bound, and

@@ -66,7 +66,7 @@ pub spec fn Interval.has_ends(self, lower: F32, upper: F32) -> Bool {
   @lower().to_f32() == lower and @upper().to_f32() == upper
 }
 
-pub type Problem = not_a_number | not_a_decimal | reversed_ends | no_real_root
+pub type Problem = not_a_number | not_a_decimal | reversed_ends | no_real_root | mismatched_lengths
 
 Problem is Shown {
   fn text(self) -> Text {
@@ -75,6 +75,7 @@ Problem is Shown {
       :not_a_decimal => "the text isn't a decimal number, such as -1.25 or 3e-4"
       :reversed_ends => "the lower end is above the upper end"
       :no_real_root => "every member of the interval is negative, so none has a square root"
+      :mismatched_lengths => "the lists don't have matching lengths"
     }
   }
 }

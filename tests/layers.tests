@@ -45,3 +45,68 @@ test "a random sum, in any order" (seed: u64) {
   rng.shuffle(edit terms)
   expect Interval.sum(terms) == sum
 }
+
+test "a product that's too small for a half float isn't lost among large ones" {
+  xs = points([65_504.0, tiny, 65_504.0])
+  expect Interval.dot(xs, points([65_504.0, tiny, -65_504.0])) == span(0.0, tiny)
+
+  negative = Interval.dot(xs, points([65_504.0, -tiny, -65_504.0]))
+  expect negative == span(-tiny, 0.0) and negative.upper().bits() == 0
+}
+
+test "a million of the largest products cancel exactly" {
+  first = each(65_504.0, -65_504.0)
+  xs = million(65_504.0) + points([1.0]) + million(65_504.0)
+  expect Interval.dot(xs, million(first) + points([3.0]) + million(-first)) == exactly(3.0)
+}
+
+expect Interval.dot(million(65_504.0), million(65_504.0)) == span(65_504.0, inf)
+expect Interval.dot(million(65_504.0), million(-65_504.0)) == span(-inf, -65_504.0)
+
+fn million(x: F64) -> List<Interval> { List.filled(1_000_000, exactly(x)) }
+
+expect Interval.dot([span(-1.0, 2.0), span(3.0, 4.0)], [span(-3.0, 1.0), span(-2.0, -1.0)])
+  == span(-14.0, 0.0)
+
+expect Interval.dot(points([0.0, 2.0]), [Interval.whole(), exactly(3.0)]) == exactly(6.0)
+
+expect Interval.dot([span(0.0, 1.0), exactly(2.0)], [span(1.0, inf), exactly(3.0)])
+  == span(6.0, inf)
+
+expect Interval.dot(points([0.0]), points([inf])) == Interval.whole()
+expect Interval.dot([], []) == exactly(0.0)
+
+// The two factors' members are chosen separately, so this isn't a square.
+expect Interval.dot([span(-1.0, 2.0)], [span(-1.0, 2.0)]) == span(-2.0, 4.0)
+
+expect Interval.dot(points([1.0, 2.0]), points([1.0])) fails :mismatched_lengths
+expect Interval.dot([], points([inf])) fails :mismatched_lengths
+
+test "the product of every pair of intervals with awkward ends" {
+  intervals = awkward_intervals()
+  for x in intervals {
+    for y in intervals {
+      expect ends(Interval.dot([x], [y])) == plain.dot([ends(x)], [ends(y)])
+    }
+  }
+}
+
+test "a random dot product, in any order" (seed: u64) {
+  var rng = random.new(seed)
+  count = rng.below(40)
+  (xs, ys) = (random_terms(edit rng, count), random_terms(edit rng, count))
+  dot = Interval.dot(xs, ys)
+  expect ends(dot) == plain.dot(xs.map(ends), ys.map(ends))
+
+  var order = List.filled_by(count, at => at)
+  rng.shuffle(edit order)
+  expect Interval.dot(order.map(at => ys[at]), order.map(at => xs[at])) == dot
+}
+
+test "large products that cancel leave a random dot product as it was" (seed: u64) {
+  var rng = random.new(seed)
+  (xs, ys) = (random_terms(edit rng, 5), random_terms(edit rng, 5))
+  (a, b) = (F64(rng.below(2048) * 32), F64(rng.below(2048) * 32))
+  padded = Interval.dot(points([a]) + xs + points([a]), points([b]) + ys + points([-b]))
+  expect padded == Interval.dot(xs, ys)
+}
