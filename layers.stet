@@ -17,6 +17,20 @@ pub fn Interval.dot(xs: [Interval], ys: [Interval]) -> Interval fails Problem {
   biased_dot(zero(), xs, ys)
 }
 
+// Returns each row's bias plus its dot product with the inputs. Each is rounded once, after the
+// bias is added, and is the whole line if it uses a lone infinity.
+pub fn Interval.layer(
+  rows: [List<Interval>],
+  biases: [Interval],
+  inputs: [Interval],
+) -> List<Interval> fails Problem {
+  if biases.size != rows.size or rows.any(row => row.size != inputs.size) {
+    fail :mismatched_lengths
+  }
+
+  List.filled_by(rows.size, at => biased_dot(biases[at], rows[at], inputs))
+}
+
 fn biased_dot(bias: Interval, xs: [Interval], ys: [Interval]) -> Interval {
   require xs.size == ys.size
 
@@ -44,11 +58,12 @@ inline fn Total.plus_product(self, x: Interval, y: Interval) -> Total {
   least = min(i128(a) * if a < 0 { d } else { c }, i128(b) * if b < 0 { d } else { c })
   greatest = max(i128(a) * if a < 0 { c } else { d }, i128(b) * if b < 0 { c } else { d })
 
+  // Signs are often unpredictable, so the tests inside this branch use `&` and `|`.
   var is_open_below = @is_open_below, is_open_above = @is_open_above
   if max(max(b, d), -min(a, c)) == infinite_units {
-    has_overflowed = x.is_lone_infinity() or y.is_lone_infinity()
-    is_open_below |= has_overflowed or grows_without_bound(-b, -a, c, d)
-    is_open_above |= has_overflowed or grows_without_bound(a, b, c, d)
+    has_overflowed = x.is_lone_infinity() | y.is_lone_infinity()
+    is_open_below |= has_overflowed | grows_without_bound(-b, -a, c, d)
+    is_open_above |= has_overflowed | grows_without_bound(a, b, c, d)
   }
 
   Total {
@@ -62,8 +77,8 @@ inline fn Total.plus_product(self, x: Interval, y: Interval) -> Total {
 // Whether [a, b] times [c, d] has no upper bound. That takes an infinite end, and a member of the
 // other factor that has its sign.
 inline fn grows_without_bound(a: Int, b: Int, c: Int, d: Int) -> Bool {
-  (max(b, d) == infinite_units and min(b, d) > 0)
-    or (min(a, c) == -infinite_units and max(a, c) < 0)
+  ((max(b, d) == infinite_units) & (min(b, d) > 0))
+    | ((min(a, c) == -infinite_units) & (max(a, c) < 0))
 }
 
 fn Total.rounded(self) -> Interval {
@@ -75,4 +90,6 @@ fn Total.rounded(self) -> Interval {
 
 inline fn Interval.units(self) -> (Int, Int) { (tallies.units(@lower()), tallies.units(@upper())) }
 
-inline fn Interval.is_lone_infinity(self) -> Bool { @lower_bits == 0x7c00 or @upper_bits == 0xfc00 }
+inline fn Interval.is_lone_infinity(self) -> Bool {
+  (@lower_bits == 0x7c00) | (@upper_bits == 0xfc00)
+}

@@ -28,19 +28,18 @@ fn line_for(is_negative: Bool, exponent: Int) -> Line {
   Line { start: if exponent == 0 { 0 } else { 1024 * step }, step: i32(step) }
 }
 
-// This is far beyond every half float, yet small enough that a test can reach it.
-const carry: i128 = 1 << 96
+// 2^96 is far beyond every half float, yet small enough that a test can reach it.
+const rest_bits = 96
+const carry: i128 = i128(1) << rest_bits
 
 // A whole number of 2^-48s, which is `carries` times `carry`, plus `rest`.
-pub type Tally { carries: Int, rest: i128 } where -carry < rest < carry
+pub type Tally { carries: Int, rest: i128 } where 0 <= rest < carry
 
 pub inline fn Tally.zero() -> Tally { Tally { carries: 0, rest: 0 } }
 
 pub inline fn Tally.plus(self, product: i128) -> Tally {
-  rest = @rest + product
-  if rest >= carry { return Tally { carries: @carries + 1, rest: rest - carry } }
-  if rest <= -carry { return Tally { carries: @carries - 1, rest: rest + carry } }
-  Tally { carries: @carries, rest }
+  sum = @rest + product
+  Tally { carries: @carries + Int(sum >> rest_bits), rest: sum & (carry - 1) }
 }
 
 pub fn Tally.proxy(self) -> Proxy {

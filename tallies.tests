@@ -11,13 +11,12 @@ expect units(F16.from_bits(0xfc00)) == -infinite_units
 // No list that fits in memory gets this far, so these start from a tally that already has.
 test "a tally that's too large for an i128 is beyond every half float" {
   sign = each(1, -1)
-  tally = Tally { carries: sign * (1 << 32), rest: each(1 - carry, 0, carry - 1) }
+  tally = Tally { carries: sign * (1 << 32), rest: each(0, 1, carry - 1) }
   expect tally.plus(sign).proxy() == sign * (100_000 << 25)
 }
 
 test "a carry that the rest nearly cancels leaves a small number" {
-  sign = each(1, -1)
-  tally = Tally { carries: 0, rest: (carry - 1) * sign }.plus(sign)
-  expect tally == Tally { carries: sign, rest: 0 }
-  expect Tally { ..tally, rest: (1 - carry) * sign }.proxy() == sign
+  tally = Tally.zero().plus(-1)
+  expect tally == Tally { carries: -1, rest: carry - 1 }
+  expect tally.proxy() == -1 and tally.plus(1) == Tally.zero() and tally.plus(2).proxy() == 1
 }

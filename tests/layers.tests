@@ -110,3 +110,67 @@ test "large products that cancel leave a random dot product as it was" (seed: u6
   padded = Interval.dot(points([a]) + xs + points([a]), points([b]) + ys + points([-b]))
   expect padded == Interval.dot(xs, ys)
 }
+
+type Layer { rows: List<List<Interval>>, biases: List<Interval>, inputs: List<Interval> }
+
+fn Layer.outputs(self) -> List<Interval> { Interval.layer(@rows, @biases, @inputs) }
+
+fn small_layer() -> Layer {
+  Layer {
+    rows: [points([1.0, 2.0]), points([-1.0, 0.5]), points([2048.0, 0.25])],
+    biases: points([-4.5, -1.0, -2048.0]),
+    inputs: [exactly(1.0), span(1.0, 2.0)],
+  }
+}
+
+// The last output would be [0, 2] if its bias were added after the rounding.
+expect small_layer().outputs() == [span(-1.5, 0.5), span(-1.5, -1.0), span(0.25, 0.5)]
+
+test "a lone infinity spoils just the outputs that use it" {
+  whole = Interval.whole()
+  var layer = small_layer()
+  layer.rows[0][0] = exactly(inf)
+  expect layer.outputs() == [whole, span(-1.5, -1.0), span(0.25, 0.5)]
+
+  layer = small_layer()
+  layer.biases[1] = exactly(inf)
+  expect layer.outputs() == [span(-1.5, 0.5), whole, span(0.25, 0.5)]
+
+  layer = small_layer()
+  layer.inputs[0] = exactly(-inf)
+  expect layer.outputs() == [whole, whole, whole]
+}
+
+test "a layer whose lengths don't match fails" {
+  var layer = small_layer()
+  match each(0..6) {
+    0 => layer.biases.truncate(2)
+    1 => layer.biases.push(exactly(1.0))
+    2 => layer.rows[2].push(exactly(1.0))
+    3 => layer.rows[1].truncate(1)
+    4 => layer.inputs.clear()
+    else => layer.rows.clear()
+  }
+
+  expect layer.outputs() fails :mismatched_lengths
+}
+
+expect Interval.layer([[], []], [span(-tiny, inf), exactly(inf)], [])
+  == [span(-tiny, inf), Interval.whole()]
+
+expect Interval.layer([], [], []).is_empty()
+expect Interval.layer([], [], points([1.0, inf])).is_empty()
+
+test "a random layer" (seed: u64) {
+  var rng = random.new(seed), rows = List<List<Interval>>()
+  inputs = random_terms(edit rng, rng.below(20))
+  biases = random_terms(edit rng, rng.below(6))
+  for _ in biases { rows.push(random_terms(edit rng, inputs.size)) }
+
+  outputs = Interval.layer(rows, biases, inputs)
+  expect outputs.size == rows.size
+  for at, output in outputs {
+    expect ends(output)
+      == plain.layer_output(rows[at].map(ends), ends(biases[at]), inputs.map(ends))
+  }
+}

@@ -62,6 +62,10 @@ pub fn dot(xs: [Ends], ys: [Ends]) -> Ends {
   Ends { lower: total_rounded_down(least), upper: -total_rounded_down(greatest.map(x => -x)) }
 }
 
+pub fn layer_output(row: [Ends], bias: Ends, inputs: [Ends]) -> Ends {
+  dot(row + [bias], inputs + [Ends { lower: 1.0, upper: 1.0 }])
+}
+
 // Returns the greatest half float that isn't above the exact total.
 fn total_rounded_down(terms: [F32]) -> F32 {
   if terms.has(-F32.infinity()) { return -F32.infinity() }
