@@ -31,6 +31,25 @@ pub fn Interval.layer(
   List.filled_by(rows.size, at => biased_dot(biases[at], rows[at], inputs))
 }
 
+// Makes each negative end zero. That's exact, so nothing is stepped.
+pub inline fn Interval.relu(self) -> Interval { between(rectified(@lower()), rectified(@upper())) }
+
+inline fn rectified(x: F16) -> F16 {
+  if x.bits() >= negative_zero { F16.from_bits(0) } else { x }
+}
+
+// Returns the exact greatest distance from a device's answer to any member. It's infinite unless
+// the answer and both ends are finite.
+pub fn Interval.error_bound(self, answer: F16) -> F64 {
+  if not (steps.is_finite(answer) and steps.is_finite(@lower()) and steps.is_finite(@upper())) {
+    return F64.infinity()
+  }
+
+  (lower, upper) = @units()
+  at = tallies.units(answer)
+  F64(max(at - lower, upper - at)) / F64(1 << 24)
+}
+
 fn biased_dot(bias: Interval, xs: [Interval], ys: [Interval]) -> Interval {
   require xs.size == ys.size
 

@@ -47,6 +47,7 @@ internal inline fn number_up(x: F16) -> F16 { from_rank(min(rank(x) + 1, infinit
 internal inline fn number_down(x: F16) -> F16 { from_rank(max(rank(x) - 1, -infinity_rank)) }
 
 internal inline fn is_nan(x: F16) -> Bool { (x.bits() & magnitude_mask) > infinity_rank }
+internal inline fn is_finite(x: F16) -> Bool { (x.bits() & magnitude_mask) < infinity_rank }
 
 // Signs are often unpredictable, so this negates by a mask and not by a branch.
 inline fn rank(x: F16) -> i32 {

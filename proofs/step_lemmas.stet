@@ -44,8 +44,6 @@ internal proof fn equal_floats_have_equal_bits(a: F16, b: F16) {
   value_orders_floats(b, a)
 }
 
-spec fn is_finite(x: F16) -> Bool { (x.bits() & magnitude_mask) < infinity_rank }
-
 internal proof fn scaling_keeps_order(a: F32, b: F32, m: Int, n: Int) {
   require is_scaled(a, m), is_scaled(b, n)
   claim (m < n) == (a < b)

@@ -1,8 +1,9 @@
+import half { F16 }
 import outward { Interval }
 import random
-import ./helpers { exactly, inf, span, tiny }
+import ./helpers { exactly, inf, number, span, tiny }
 import ./plain
-import ./samples { awkward_intervals, ends, random_terms }
+import ./samples { awkward_intervals, ends, random_interval, random_terms }
 
 fn points(numbers: [F64]) -> List<Interval> { numbers.map(x => exactly(x)) }
 
@@ -173,4 +174,48 @@ test "a random layer" (seed: u64) {
     expect ends(output)
       == plain.layer_output(rows[at].map(ends), ends(biases[at]), inputs.map(ends))
   }
+}
+
+expect small_layer().outputs().map(x => x.relu()) == [span(0.0, 0.5), exactly(0.0), span(0.25, 0.5)]
+
+test "ReLU makes each negative end zero, and leaves the others" {
+  for x in awkward_intervals() {
+    expect x.relu() == span(max(number(x.lower()), 0.0), max(number(x.upper()), 0.0))
+  }
+}
+
+test "a device that adds 4,096 ones in half precision is 2048 away" {
+  var answer = F16.from_f32(0.0)
+  for _ in 0..4096 { answer = F16.from_f32(answer.to_f32() + 1.0) }
+  sum = Interval.sum(List.filled(4096, exactly(1.0)))
+  expect number(answer) == 2048.0 and sum == exactly(4096.0)
+  expect sum.error_bound(answer) == 2048.0
+}
+
+expect span(1.0, 2.0).error_bound(F16.from_f64(1.25)) == 0.75
+expect span(1.0, inf).error_bound(F16.from_f64(1.0)) == inf
+expect span(1.0, 2.0).error_bound(F16.from_f64(F64.nan())) == inf
+expect exactly(inf).error_bound(F16.from_f64(inf)) == inf
+expect exactly(0.0).error_bound(F16.from_f64(-0.0)).bits() == 0
+expect exactly(65_504.0).error_bound(F16.from_f64(-tiny)) == 65_504.0 + tiny
+
+test "the error bound of awkward answers, against intervals with awkward ends" {
+  intervals = awkward_intervals()
+  for x in intervals {
+    for other in intervals { check_error_bound(x, other.upper()) }
+  }
+}
+
+test "the error bound of any answer, against a random interval" (seed: u64) {
+  var rng = random.new(seed)
+  for _ in 0..100 {
+    check_error_bound(random_interval(edit rng), F16.from_bits(u16(rng.below(0x10000))))
+  }
+}
+
+// The difference of two half floats is exact in an F64.
+fn check_error_bound(x: Interval, answer: F16) {
+  distances = [x.lower(), x.upper()].map(end => (number(end) - number(answer)).abs())
+  is_bounded = distances.all(distance => distance.is_finite())
+  expect x.error_bound(answer) == if is_bounded { max(distances[0], distances[1]) } else { inf }
 }
