@@ -1,7 +1,7 @@
 # outward
 Interval arithmetic on half floats, as a Stet package. Run a formula on intervals, and the exact real result is inside the one that comes back. Its width tells you how far a half-precision answer can be trusted.
 
-Each operation computes in single precision, rounds the ends to half floats, and then moves the lower end one step down and the upper end one step up.
+Each of the six operations computes in single precision, rounds the ends to half floats, and then moves the lower end one step down and the upper end one step up. A sum, a dot product or a model layer is worked out exactly, and rounded just once.
 
 ## Using it
 Add the package with `stet add PATH/TO/outward local/outward`.
@@ -53,8 +53,56 @@ A narrow result can mislead you in two cases:
 - **An input has already overflowed.** `point` and `from_float` turn an infinity into `[Infinity, Infinity]`, which has a width of 0 and no real members. 1000 divided by it is a step either side of zero, whatever the number was before it overflowed. Pass the number itself, or use `Interval.new` to make `[65504, Infinity]`.
 - **A root may not exist.** `sqrt` leaves out negative members without saying so, and the root of 1 - 1.0001 comes back as about [0, 0.00024]. If that matters, look at `x.lower()` first.
 
+## Bounding a model
+A loop of `add` costs a step for every term, so 1,024 ones come to [713.5, 1507]. `Interval.sum` gives [1024, 1024].
+
+| Call | It gives |
+|-|-|
+| `Interval.sum(terms)` | The narrowest interval that contains every sum of members |
+| `Interval.dot(xs, ys)` | The same, for a dot product |
+| `Interval.layer(rows, biases, inputs)` | The same, for each row's bias plus its dot product with the inputs |
+| `x.relu()` | `x` with each negative end made zero |
+| `x.error_bound(answer)` | The exact greatest distance from a `half.F16` to any member, as an F64. It's infinite unless the answer and both ends are finite |
+
+Lists may have any length, and only the final result can overflow. Lengths that don't match fail with `:mismatched_lengths`. An entry of `[Infinity, Infinity]` or `[-Infinity, -Infinity]` has already overflowed, so a sum, a dot product or an output that uses it is the whole line.
+
+Here's a network of two layers, which is also in demo/network.stet.
+
+```stet
+import half { F16 }
+import local/outward { Interval }
+
+fn decimals(texts: [Str]) -> List<Interval> { texts.map(text => Interval.parse(text)) }
+
+fn main() {
+  inputs = decimals(["0.5", "-1.2"])
+
+  hidden_rows = [decimals(["0.8", "-0.3"]), decimals(["-0.6", "0.1"]), decimals(["0.2", "-0.7"])]
+  hidden = Interval.layer(hidden_rows, decimals(["0.1", "0.2", "-0.4"]), inputs).map(x => x.relu())
+
+  output_rows = [decimals(["0.7", "0.9", "0.3"]), decimals(["-0.5", "0.4", "1.1"])]
+  outputs = Interval.layer(output_rows, decimals(["-0.05", "0.25"]), hidden)
+
+  // What a device answered, after running the same network in half precision.
+  answers = [F16.from_f32(0.71484375), F16.from_f32(0.4140625)]
+  for at, output in outputs {
+    Console.print("{output}, error at most {output.error_bound(answers[at])}")
+  }
+}
+```
+```
+[0.71240234375, 0.71484375], error at most 0.00244140625
+[0.411865234375, 0.415283203125], error at most 0.002197265625
+```
+
+These intervals hold the exact answer. **A device's own answer may lie outside them,** since it rounds as it goes, and that's what the error bound measures: the answer is at most that far from the exact one. A device that adds 4,096 ones in half precision answers 2048, where the sum is [4096, 4096], so its error bound is 2048.
+
+Each layer is as narrow as its own inputs allow. But the second doesn't know that its inputs came from the same numbers, so a whole network may be wider than it has to be.
+
 ## Speed
-An interval takes four bytes, and the operations don't allocate. A loop over lists of intervals is vectorized. On one core with AVX2, bench/main.stet measured 1.5 to 4 ns an operation over a million intervals, and about 23 ns where each operation waits for the one before.
+An interval takes four bytes, and nothing in a calculation allocates but a layer's list of outputs. A loop over lists of intervals is vectorized. On one core with AVX2, bench/main.stet measured 1.5 to 4 ns an operation over a million intervals, and about 23 ns where each operation waits for the one before.
+
+On a layer of 4,096 rows by 4,096 inputs, bench/layer.stet measured about 0.25 s, where a loop of `multiply` and `add` along each row took 0.55 s. With infinite ends scattered through half of the entries, the layer took 0.4 s.
 
 ## What's proved, and what isn't
 **Proved**
@@ -79,4 +127,5 @@ The claims are in outward.stet and steps.stet. They're written in the unrounded 
 **Only tested**
 - That an operation's result is as narrow as the spec says. Each end is proved to move exactly one step after it's rounded, but a needlessly wide pair of single-precision ends would still pass. So the operations are compared with a plain version, on random intervals and on every pair of intervals whose ends are awkward, such as zero, subnormals and infinities. Square and square root are also tried on every half float.
 - That optimized code gives the same answers. test/vector_loops.sh builds a loop over lists for each operation, checks that it's vectorized, and compares it with the plain version on those awkward pairs and 200,000 random ones. slow/every_pair.stet checks that the exact result of the four binary operations is inside, on all four billion pairs of finite half floats. It takes over a minute of processor time, so run it by hand.
+- Sums, dot products, layers, ReLU and the error bound.
 - Widths, midpoints, `contains` on an interval of more than one value, printing, and which `Problem` a refusal gives.
