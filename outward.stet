@@ -7,11 +7,12 @@ must not panic
 import half { F16 }
 import ./decimals
 import ./exact { Bound, Fraction, bound_of }
+import ./proofs/corners { Corners }
 import ./proofs/float_errors { End, end_of, greater_end, is_between, lesser_end, product_or_zero }
 import ./steps
-import ./tallies { Tally, infinite_units }
+import ./tallies { Tally, as_fraction, infinite_units }
 
-part layers, proofs/making_lemmas, proofs/operation_lemmas
+part layers, terms, proofs/making_lemmas, proofs/operation_lemmas, proofs/total_lemmas
 
 const negative_zero = 0x8000
 

@@ -5,13 +5,20 @@
 
 import half { F16 }
 import ./decimals { Proxy }
+import ./exact { Fraction }
+import ./steps
+
+part proofs/tally_lemmas
 
 // Infinity counts as 65,536, which is beyond every finite half float.
 pub const infinite_units = 1 << 40
 pub type Units = Int where -infinite_units <= it <= infinite_units
 
-// Returns how many times 2^-24 goes into `x`, which isn't a NaN.
+// Returns how many times 2^-24 goes into `x`.
 pub inline fn units(x: F16) -> Int {
+  claim result == steps.value(x)
+
+  proof lines_give_values(x)
   line = lines[Int(x.bits() >> 10)]
   line.start + line.step * Int(x.bits() & 1023)
 }
@@ -35,14 +42,26 @@ const carry: i128 = i128(1) << rest_bits
 // A whole number of 2^-48s, which is `carries` times `carry`, plus `rest`.
 pub type Tally { carries: Int, rest: i128 } where 0 <= rest < carry
 
+pub spec fn Tally.value(self) -> Int { @carries * carry + @rest }
+
+// The number that a count of 2^-48s stands for.
+pub spec fn as_fraction(count: Int) -> Fraction {
+  Fraction { numerator: count, denominator: 1 << 48 }
+}
+
 pub inline fn Tally.zero() -> Tally { Tally { carries: 0, rest: 0 } }
 
 pub inline fn Tally.plus(self, product: i128) -> Tally {
+  proved require -(1 << 80) <= product <= 1 << 80, -(1 << 130) <= @value() <= 1 << 130
+  claim result.value() == @value() + product
+
   sum = @rest + product
   Tally { carries: @carries + Int(sum >> rest_bits), rest: sum & (carry - 1) }
 }
 
 pub fn Tally.proxy(self) -> Proxy {
+  claim decimals.is_proxy_for(result, as_fraction(@value()))
+
   // Two carries outweigh any rest, and put the number beyond every half float, as more would.
   decimals.proxy_for_ratio(carry * @carries.clamp(-2, 2) + @rest, 1 << 48)
 }

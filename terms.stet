@@ -1,0 +1,72 @@
+// What a sum, a dot product or a layer has to give, in unrounded arithmetic. None of it runs.
+
+part of outward
+
+// A term of a sum, or a bias, stands alone. The others are products.
+pub spec type Term = alone(Interval) | pair(Interval, Interval)
+
+pub spec fn summands(xs: [Interval]) -> [Term] { xs.map(x => Term.alone(x)) }
+
+pub spec fn pairs(xs: [Interval], ys: [Interval]) -> [Term] {
+  range_list(0, min(xs.size, ys.size)).map(at => Term.pair(xs[at], ys[at]))
+}
+
+pub spec fn Term.has_overflowed(self) -> Bool {
+  match self {
+    :alone(x) => x.has_no_members()
+    :pair(x, y) => x.has_no_members() or y.has_no_members()
+  }
+}
+
+// Whether it's a lone infinity.
+pub spec fn Interval.has_no_members(self) -> Bool {
+  bound_of(@lower()) is :infinity or bound_of(@upper()) is :minus_infinity
+}
+
+// A member for each factor of a term. One that stands alone only uses the first.
+pub spec data Pick { first: Fraction, second: Fraction }
+
+// A pick for each term, which needn't depend on any other.
+pub spec data Choice { picks: List<Pick> }
+
+pub spec fn Term.allows(self, pick: Pick) -> Bool {
+  match self {
+    :alone(x) => x.has(pick.first)
+    :pair(x, y) => x.has(pick.first) and y.has(pick.second)
+  }
+}
+
+pub spec fn Term.value(self, pick: Pick) -> Fraction {
+  if self is :alone(_) { pick.first } else { pick.first.times(pick.second) }
+}
+
+pub spec fn are_allowed(terms: [Term], picks: [Pick]) -> Bool {
+  picks.size == terms.size and every at in 0..terms.size { terms[at].allows(picks[at]) }
+}
+
+pub spec fn exact_total(terms: [Term], picks: [Pick]) -> Fraction {
+  last = min(terms.size, picks.size) - 1
+  if last < 0 { return Fraction { numerator: 0, denominator: 1 } }
+  exact_total(terms[..last], picks[..last]).plus(terms[last].value(picks[last]))
+}
+
+// Whether the exact total is inside, whichever members are picked.
+pub spec fn Interval.has_every_total(self, terms: [Term]) -> Bool {
+  every choice: Choice {
+    if are_allowed(terms, choice.picks) { @has(exact_total(terms, choice.picks)) }
+  }
+}
+
+// Whether every interval that has every total reaches at least as far as this one, on both sides.
+pub spec fn Interval.is_no_wider_than_needed(self, terms: [Term]) -> Bool {
+  every other: Interval {
+    if other.has_every_total(terms) {
+      other.lower().to_f32() <= @lower().to_f32() and @upper().to_f32() <= other.upper().to_f32()
+    }
+  }
+}
+
+pub spec fn Interval.is_answer_for(self, terms: [Term]) -> Bool {
+  if terms.any(term => term.has_overflowed()) { return self == Interval.whole() }
+  @has_every_total(terms) and @is_no_wider_than_needed(terms)
+}
