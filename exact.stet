@@ -10,6 +10,8 @@ part proofs/exact_lemmas
 // Any rational number. These Ints have no limits.
 pub spec data Fraction { numerator: Int, denominator: Int } where denominator > 0
 
+pub spec fn whole_number(n: Int) -> Fraction { Fraction { numerator: n, denominator: 1 } }
+
 // `units` times 10^`exponent`. `power(n)` is 1 if n is negative.
 pub spec fn scientific(units: Int, exponent: Int) -> Fraction {
   Fraction { numerator: units * Int(10).power(exponent), denominator: Int(10).power(-exponent) }
@@ -36,6 +38,10 @@ pub spec fn Fraction.at_most(self, other: Fraction) -> Bool {
 
 pub spec fn Fraction.negated(self) -> Fraction {
   Fraction { numerator: -@numerator, denominator: @denominator }
+}
+
+pub spec fn Fraction.abs(self) -> Fraction {
+  if @numerator < 0 { @negated() } else { self }
 }
 
 pub spec fn Fraction.plus(self, other: Fraction) -> Fraction {

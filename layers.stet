@@ -65,8 +65,17 @@ fn layer_output(row: [Interval], bias: Interval, inputs: [Interval]) -> Interval
 
 // Makes each negative end zero. That's exact, so nothing is stepped.
 pub inline fn Interval.relu(self) -> Interval {
+  claim result.has_ends(max(@lower().to_f32(), 0.0), max(@upper().to_f32(), 0.0))
+  claim every x: Fraction {
+    if @has(x) {
+      result.has(if x.numerator < 0 { exact.whole_number(0) } else { x })
+    }
+  }
+
   proof ends_are_in_order(self)
   proof steps.value_orders_floats(rectified(@upper()), rectified(@lower()))
+  proof steps.value_orders_floats(@lower(), F16.from_bits(0))
+  proof steps.value_orders_floats(@upper(), F16.from_bits(0))
   between(rectified(@lower()), rectified(@upper()))
 }
 
@@ -77,13 +86,36 @@ inline fn rectified(x: F16) -> F16 {
 // Returns the exact greatest distance from a device's answer to any member. It's infinite unless
 // the answer and both ends are finite.
 pub fn Interval.error_bound(self, answer: F16) -> F64 {
+  claim result.is_finite() == [answer, @lower(), @upper()].all(x => x.to_f32().is_finite())
+  claim if not result.is_finite() { result == F64.infinity() }
+
+  // Neither side of the equation is rounded, since an F64 holds 53 bits.
+  claim if result.is_finite() and bound_of(answer) is :finite(x) {
+    any units in 0..1 << 41 {
+      result == F64(units) / 16_777_216.0
+        and @has_greatest_distance(x, Fraction { numerator: units, denominator: 1 << 24 })
+    }
+  }
+
+  proof steps.to_f32_is_value(answer)
+  proof steps.to_f32_is_value(@lower())
+  proof steps.to_f32_is_value(@upper())
   if not (steps.is_finite(answer) and steps.is_finite(@lower()) and steps.is_finite(@upper())) {
     return F64.infinity()
   }
 
   (lower, upper) = @units()
   at = tallies.units(answer)
-  F64(max(at - lower, upper - at)) / F64(1 << 24)
+  distance = max(at - lower, upper - at)
+  proof an_end_is_furthest(self, at, distance)
+  F64(distance) / F64(1 << 24)
+}
+
+// Whether no member is more than `distance` from `x`, and some member is that far.
+pub spec fn Interval.has_greatest_distance(self, x: Fraction, distance: Fraction) -> Bool {
+  (every member: Fraction {
+    if @has(member) { member.minus(x).abs().at_most(distance) }
+  }) and any member: Fraction { @has(member) and distance.at_most(member.minus(x).abs()) }
 }
 
 inline fn one() -> Interval { Interval { lower_bits: 0x3c00, upper_bits: 0x3c00 } }

@@ -46,7 +46,7 @@ pub spec fn are_allowed(terms: [Term], picks: [Pick]) -> Bool {
 
 pub spec fn exact_total(terms: [Term], picks: [Pick]) -> Fraction {
   last = min(terms.size, picks.size) - 1
-  if last < 0 { return Fraction { numerator: 0, denominator: 1 } }
+  if last < 0 { return exact.whole_number(0) }
   exact_total(terms[..last], picks[..last]).plus(terms[last].value(picks[last]))
 }
 

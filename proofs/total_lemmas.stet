@@ -155,10 +155,11 @@ proof fn a_value_is_within_its_limit(term: Term, pick: Pick, side: Side) {
   match term {
     :alone(x) => {
       ends_are_in_order(x)
-      corners.no_product_is_greater(term.corners(side), side.facing(pick.first), Fraction {
-        numerator: 1,
-        denominator: 1,
-      })
+      corners.no_product_is_greater(
+        term.corners(side),
+        side.facing(pick.first),
+        exact.whole_number(1),
+      )
     }
     :pair(x, y) => {
       ends_are_in_order(x)
@@ -413,4 +414,20 @@ proof fn a_rounded_reach_is_the_answer(interval: Interval, terms: [Term]) {
   } by {
     another_is_no_narrower(interval, other, terms)
   }
+}
+
+// The member that's furthest from a device's answer is an end.
+
+proof fn an_end_is_furthest(xs: Interval, answer: Int, distance: Int) {
+  (a, b) = (steps.value(xs.lower()), steps.value(xs.upper()))
+  (x, limit) = (corners.as_member(answer), corners.as_member(distance))
+
+  require steps.is_finite(xs.lower()), steps.is_finite(xs.upper())
+  require distance == max(answer - a, b - answer)
+
+  claim xs.has_greatest_distance(x, limit)
+
+  ends_are_in_order(xs)
+  end = corners.as_member(if distance == answer - a { a } else { b })
+  prove xs.has(end) and limit.at_most(end.minus(x).abs())
 }
