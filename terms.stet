@@ -70,3 +70,28 @@ pub spec fn Interval.is_answer_for(self, terms: [Term]) -> Bool {
   if terms.any(term => term.has_overflowed()) { return self == Interval.whole() }
   @has_every_total(terms) and @is_no_wider_than_needed(terms)
 }
+
+pub proof fn order_never_changes_an_answer(
+  x: Interval,
+  terms: [Term],
+  y: Interval,
+  reordered: [Term],
+) {
+  require x.is_answer_for(terms), y.is_answer_for(reordered), is_permutation(terms, reordered)
+  claim x == y
+
+  order_keeps_the_reach(terms, reordered)
+  if terms.any(term => term.has_overflowed()) { return }
+  equal_reaches_have_the_same_totals(x, terms, reordered)
+  equal_reaches_have_the_same_totals(y, reordered, terms)
+  equal_ends_make_equal_intervals(x, y)
+}
+
+// These check the definitions above on a total that can be worked out by hand: 1 + 3 * -2.
+pub proof fn term_examples(x: Interval) {
+  (first, three) = (exact.whole_number(1), exact.whole_number(3))
+  terms = [Term.alone(x)] + pairs([x], [x])
+  picks = [Pick { first, second: three }, Pick { first: three, second: exact.whole_number(-2) }]
+  claim exact_total(terms, picks) == exact.whole_number(-5)
+  claim are_allowed(terms, picks) == (x.has(three) and x.has(exact.whole_number(-2)))
+}

@@ -324,8 +324,30 @@ proof fn outer_ends_are_a_rounding(below: Interval, above: Interval, reach: Reac
   prove steps.value(below.lower()) <= steps.value(above.upper())
 }
 
+spec fn Interval.covers(self, reach: Reach) -> Bool {
+  least = if reach.is_open_below {
+    Bound.minus_infinity
+  } else {
+    Bound.finite(as_fraction(-reach.down))
+  }
+
+  greatest = if reach.is_open_above { Bound.infinity } else { Bound.finite(as_fraction(reach.up)) }
+  bound_of(@lower()).at_most(least) and greatest.at_most(bound_of(@upper()))
+}
+
+proof fn every_total_is_inside(interval: Interval, terms: [Term]) {
+  require interval.covers(reach_of(terms))
+  claim interval.has_every_total(terms)
+
+  prove every choice: Choice {
+    if are_allowed(terms, choice.picks) { interval.has(exact_total(terms, choice.picks)) }
+  } by {
+    a_total_is_inside(interval, terms, choice.picks)
+  }
+}
+
 proof fn a_total_is_inside(interval: Interval, terms: [Term], picks: [Pick]) {
-  require interval.is_rounding_of(reach_of(terms)), are_allowed(terms, picks)
+  require interval.covers(reach_of(terms)), are_allowed(terms, picks)
   claim interval.has(exact_total(terms, picks))
 
   total = Bound.finite(exact_total(terms, picks))
@@ -400,12 +422,7 @@ proof fn a_rounded_reach_is_the_answer(interval: Interval, terms: [Term]) {
     return
   }
 
-  prove every choice: Choice {
-    if are_allowed(terms, choice.picks) { interval.has(exact_total(terms, choice.picks)) }
-  } by {
-    a_total_is_inside(interval, terms, choice.picks)
-  }
-
+  every_total_is_inside(interval, terms)
   prove every other: Interval {
     if other.has_every_total(terms) {
       other.lower().to_f32() <= interval.lower().to_f32()
@@ -414,6 +431,28 @@ proof fn a_rounded_reach_is_the_answer(interval: Interval, terms: [Term]) {
   } by {
     another_is_no_narrower(interval, other, terms)
   }
+}
+
+// The order of the terms doesn't matter.
+
+proof fn order_keeps_the_reach(terms: [Term], reordered: [Term]) {
+  require is_permutation(terms, reordered)
+  claim reach_of(terms) == reach_of(reordered)
+  claim terms.any(term => term.has_overflowed()) == reordered.any(term => term.has_overflowed())
+
+  permutation_has_same_items(terms, reordered)
+}
+
+proof fn equal_reaches_have_the_same_totals(interval: Interval, terms: [Term], others: [Term]) {
+  require interval.has_every_total(terms), not terms.any(term => term.has_overflowed())
+  require reach_of(terms) == reach_of(others)
+  claim interval.has_every_total(others)
+
+  ends_are_in_order(interval)
+  another_reaches_as_far(interval, terms, :below)
+  another_reaches_as_far(interval, terms, :above)
+  prove interval.covers(reach_of(others))
+  every_total_is_inside(interval, others)
 }
 
 // The member that's furthest from a device's answer is an end.
