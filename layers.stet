@@ -73,7 +73,6 @@ pub inline fn Interval.relu(self) -> Interval {
   }
 
   proof ends_are_in_order(self)
-  proof steps.value_orders_floats(rectified(@upper()), rectified(@lower()))
   proof steps.value_orders_floats(@lower(), F16.from_bits(0))
   proof steps.value_orders_floats(@upper(), F16.from_bits(0))
   between(rectified(@lower()), rectified(@upper()))

@@ -82,8 +82,10 @@ pub proof fn order_never_changes_an_answer(
 
   order_keeps_the_reach(terms, reordered)
   if terms.any(term => term.has_overflowed()) { return }
+
+  // Each has all of the other's totals, so each is inside the other.
   equal_reaches_have_the_same_totals(x, terms, reordered)
-  equal_reaches_have_the_same_totals(y, reordered, terms)
+  equal_reaches_have_the_same_totals(y, reordered, terms)  // The other way around.
   equal_ends_make_equal_intervals(x, y)
 }
 

@@ -73,8 +73,6 @@ pub proof fn no_product_is_greater(factors: Corners, x: Fraction, y: Fraction) {
   limit = Bound.finite(as_fraction(greatest))
   exact.ends_limit_a_product(as_bound(a), :finite(x), as_bound(b), as_bound(c), limit)
   exact.ends_limit_a_product(as_bound(a), :finite(x), as_bound(b), as_bound(d), limit)
-  exact.times_commutes(:finite(x), as_bound(c))
-  exact.times_commutes(:finite(x), as_bound(d))
   exact.ends_limit_a_product(as_bound(c), :finite(y), as_bound(d), :finite(x), limit)
 }
 
@@ -99,6 +97,4 @@ pub proof fn the_furthest_members_get_there(factors: Corners, extra: Int) {
   claim is_member(factors.a, as_member(m), factors.b)
     and is_member(factors.c, as_member(n), factors.d)
   claim m * n >= factors.greatest() + if factors.is_open() { extra } else { 0 }
-
-  products_are_in_range(factors)
 }

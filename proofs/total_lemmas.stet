@@ -32,8 +32,6 @@ proof fn ends_are_in_order(x: Interval) {
   claim (a == infinite_units) == (x.lower_bits == 0x7c00)
   claim (b == -infinite_units) == (x.upper_bits == 0xfc00)
 
-  steps.to_f32_is_value(x.lower())
-  steps.to_f32_is_value(x.upper())
   steps.value_orders_floats(x.upper(), x.lower())
 }
 
@@ -255,7 +253,6 @@ proof fn a_total_reaches_its_limit(terms: [Term], side: Side, extra: Int) {
     step,
     side,
   )
-  prove goal_of(terms, side, extra) <= before + step
   exact.order_is_transitive(
     :finite(as_fraction(goal_of(terms, side, extra))),
     :finite(as_fraction(before + step)),
@@ -317,11 +314,6 @@ proof fn outer_ends_are_a_rounding(below: Interval, above: Interval, reach: Reac
 
   claim below.starts_at(reach) and above.stops_at(reach)
   claim below.lower().to_f32() <= above.upper().to_f32()
-
-  ends_are_in_order(below)
-  ends_are_in_order(above)
-  steps.value_orders_floats(above.upper(), below.lower())
-  prove steps.value(below.lower()) <= steps.value(above.upper())
 }
 
 spec fn Interval.covers(self, reach: Reach) -> Bool {
@@ -383,7 +375,6 @@ proof fn another_reaches_as_far(other: Interval, terms: [Term], side: Side) {
   choice = Choice { picks: furthest_picks(terms, side, extra) }
   total = exact_total(terms, choice.picks)
   a_total_reaches_its_limit(terms, side, extra)
-  prove other.has(total)
   exact.order_is_transitive(
     bound_of(other.lower()),
     :finite(total),
@@ -406,9 +397,7 @@ proof fn another_is_no_narrower(interval: Interval, other: Interval, terms: [Ter
   another_reaches_as_far(other, terms, :below)
   another_reaches_as_far(other, terms, :above)
   prove if is_open_on(terms, :below) { other.lower_bits == 0xfc00 }
-  prove if is_open_on(terms, :above) { other.upper_bits == 0x7c00 }
-  unfold is_floor(interval.lower(), as_fraction(-limit_of(terms, :below)))
-  unfold is_ceiling(interval.upper(), as_fraction(limit_of(terms, :above)))
+  prove if is_open_on(terms, :above) { other.upper_bits == 0x7c00 }  // The mirror image.
 }
 
 proof fn a_rounded_reach_is_the_answer(interval: Interval, terms: [Term]) {
@@ -418,7 +407,6 @@ proof fn a_rounded_reach_is_the_answer(interval: Interval, terms: [Term]) {
   if terms.first_where(term => term.has_overflowed()) is some(term) {
     a_term_has_valid_corners(term, :below)
     a_term_has_valid_corners(term, :above)
-    prove term.is_open(:below) and term.is_open(:above)
     return
   }
 
@@ -439,8 +427,6 @@ proof fn order_keeps_the_reach(terms: [Term], reordered: [Term]) {
   require is_permutation(terms, reordered)
   claim reach_of(terms) == reach_of(reordered)
   claim terms.any(term => term.has_overflowed()) == reordered.any(term => term.has_overflowed())
-
-  permutation_has_same_items(terms, reordered)
 }
 
 proof fn equal_reaches_have_the_same_totals(interval: Interval, terms: [Term], others: [Term]) {
@@ -451,7 +437,6 @@ proof fn equal_reaches_have_the_same_totals(interval: Interval, terms: [Term], o
   ends_are_in_order(interval)
   another_reaches_as_far(interval, terms, :below)
   another_reaches_as_far(interval, terms, :above)
-  prove interval.covers(reach_of(others))
   every_total_is_inside(interval, others)
 }
 
