@@ -107,6 +107,11 @@ On a layer of 4,096 rows by 4,096 inputs, bench/layer.stet measured about 0.25 s
 ## What's proved, and what isn't
 **Proved**
 - For all six operations, the exact result is inside the interval, whichever rational members of the inputs you pick. That includes intervals with infinite ends, though an infinity isn't itself such a member. It leaves out a zero divisor and the root of a negative number, which have no result.
+- The same goes for a sum, a dot product and each output of a layer, of any length, and for ReLU.
+- A sum, a dot product or an output is the narrowest such interval, unless it uses a lone infinity (`[Infinity, Infinity]` or its negative), and then it's the whole line. Reordering its terms never changes it.
+- A dot product or a layer fails exactly when its lengths don't match. Otherwise a layer gives one output for each row, in order.
+- ReLU makes each negative end zero, and leaves any other as it is.
+- No member is further from the answer than the error bound, and some member is that far. The bound is infinite exactly when the answer or an end isn't finite.
 - Every interval's lower end is at most its upper end, and neither is NaN. A zero end is the positive zero, so `==` is true exactly when the ends are the same numbers.
 - Stepping up never gives a smaller number, stepping down never gives a larger one, and neither skips a half float. A step stands still only at a NaN or at the infinity that it's heading for. Stepping up from 65,504 gives infinity.
 - An interval made from one half float contains that value and no other, and only a NaN is refused.
@@ -116,16 +121,17 @@ On a layer of 4,096 rows by 4,096 inputs, bench/layer.stet measured about 0.25 s
 - A square root fails exactly when the upper end is negative.
 - Nothing in the package panics, and no rule is left to a check at run time.
 
-The claims are in outward.stet and steps.stet. They're written in the unrounded arithmetic of exact.stet, and proofs/ has their lemmas. They go by IEEE 754's definition of a bit pattern, which is proved to be the number that `to_f32` gives.
+The claims are in outward.stet, layers.stet, terms.stet and steps.stet. They're written in the unrounded arithmetic of exact.stet, and proofs/ has their lemmas. They go by IEEE 754's definition of a bit pattern, which is proved to be the number that `to_f32` gives.
 
 **Where the proofs stop**
 - The members in the claims are fractions of any size, and a root is compared by squaring the ends. An irrational member is a limit of such fractions, and an interval includes its ends, so its result is inside too. That last step isn't machine-checked.
 - Which texts are decimals, and what they mean, is defined by `written_number` in exact.stet. It splits a text in the same way as the code does, so the tests also check that with examples, and compare short texts with a separate grammar.
 - `from_decimal` is generic. The function that does its work is proved for 0 to 18 places, and the call of that function for a `Decimal(3)`.
+- The error bound is proved to be a whole number below 2^41, converted to an F64 and divided by 2^24. That neither step rounds is argued and tested, and isn't machine-checked.
 - The proofs are about the source, and take floats to follow IEEE 754.
 
 **Only tested**
-- That an operation's result is as narrow as the spec says. Each end is proved to move exactly one step after it's rounded, but a needlessly wide pair of single-precision ends would still pass. So the operations are compared with a plain version, on random intervals and on every pair of intervals whose ends are awkward, such as zero, subnormals and infinities. Square and square root are also tried on every half float.
+- That the result of each of the six operations is as narrow as the spec says. Each end is proved to move exactly one step after it's rounded, but a needlessly wide pair of single-precision ends would still pass. So the operations are compared with a plain version, on random intervals and on every pair of intervals whose ends are awkward, such as zero, subnormals and infinities. Square and square root are also tried on every half float.
 - That optimized code gives the same answers. test/vector_loops.sh builds a loop over lists for each operation, checks that it's vectorized, and compares it with the plain version on those awkward pairs and 200,000 random ones. slow/every_pair.stet checks that the exact result of the four binary operations is inside, on all four billion pairs of finite half floats. It takes over a minute of processor time, so run it by hand.
-- Sums, dot products, layers, ReLU and the error bound.
+- That an optimized layer gives the same answers. test/large_layer.sh compares one of 4,096 rows by 4,096 inputs, and 20,000 small ones, with a plain version.
 - Widths, midpoints, `contains` on an interval of more than one value, printing, and which `Problem` a refusal gives.
