@@ -102,7 +102,7 @@ Each layer is as narrow as its own inputs allow. But the second doesn't know tha
 ## Speed
 An interval takes four bytes, and nothing in a calculation allocates but a layer's list of outputs. A loop over lists of intervals is vectorized. On one core with AVX2, bench/main.stet measured 1.5 to 4 ns an operation over a million intervals, and about 23 ns where each operation waits for the one before.
 
-On a layer of 4,096 rows by 4,096 inputs, bench/layer.stet measured about 0.25 s, where a loop of `multiply` and `add` along each row took 0.55 s. With infinite ends scattered through half of the entries, the layer took 0.4 s.
+On a layer of 4,096 rows by 4,096 inputs, bench/layer.stet measured about 0.2 s, where a loop of `multiply` and `add` along each row took 0.5 s. With infinite ends scattered through half of the entries, the layer took 0.4 s.
 
 ## What's proved, and what isn't
 **Proved**
