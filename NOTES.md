@@ -4,7 +4,7 @@
 None.
 
 ## Rules that must always hold
-1. Whichever members of the inputs I pick, the exact real result is inside the interval that I get back. That goes for the six operations, and for a sum, a dot product, a layer and a ReLU.
+1. Whichever members of the inputs I pick, the exact real result is inside the interval that I get back. That goes for the six operations, and for a sum, a dot product, a layer, a ReLU and scaling by a power of two.
 2. An interval's lower end is never above its upper end, and neither end is ever NaN.
 3. Stepping down never gives a larger number, and stepping up never gives a smaller one. Stepping up from 65,504 gives infinity.
 4. An interval made from one half float contains that value and no other.
@@ -13,6 +13,8 @@ None.
 7. Each of the six operations gives away no more than it has to by the spec: each end is one step from the rounded result.
 8. A sum, a dot product or a layer gives the narrowest interval that meets rule 1, lone infinities aside, so reordering its terms never changes it.
 9. No member is further from my answer than the error bound says.
+10. Scaling by 2^0 gives back the interval that I put in.
+11. Where 2^k is a half float, scaling by it is never wider than multiplying by it.
 
 ## Other rules
 - A zero end is always the positive zero, and so is a step that lands on zero.
@@ -38,3 +40,8 @@ None.
 ### ReLU and the error bound
 - ReLU makes each negative end zero, and steps nothing. So it keeps [inf, inf], and turns [-inf, -inf] into [0, 0].
 - The error bound is the exact greatest distance from the answer to any member. It's infinite if either end is infinite, or if the answer is infinite or NaN.
+
+### Scaling by 2^k
+- k is any whole number, and scaling never fails.
+- A scaled end that is a half float stays as it is. So a zero end stays zero, and an infinite end stays as it is, even in a lone infinity.
+- A scaled end that isn't a half float is rounded outward to the next one, as rule 1 needs, and isn't stepped. So 60,000 scaled by 2^1 is [65504, inf], and 2^-24 scaled by 2^-1 is [0, 2^-24]. Scaling back doesn't undo that.
