@@ -314,6 +314,12 @@ pub inline fn Interval.sqrt(self) -> Interval fails Problem {
   roots
 }
 
+// Multiplies both ends by 2^k, and steps neither. An end that overflows, or that loses bits among
+// the subnormals, is rounded outward.
+pub inline fn Interval.scale_by_power_of_two(self, k: Int) -> Interval {
+  between(steps.scaled_down(@lower(), k), steps.scaled_up(@upper(), k))
+}
+
 // Rounds the ends to half floats, and moves each one step outward.
 //
 // One step is enough, although the ends have then been rounded twice. Every half float is also an

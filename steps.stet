@@ -1,4 +1,5 @@
-// Moves a half float to the neighbouring value, by arithmetic on its bit pattern.
+// Moves a half float to the neighbouring value, or scales it by a power of two, by arithmetic on
+// its bit pattern.
 //
 // Apart from the sign bit, a half float's pattern counts its steps from zero, through the
 // subnormals and every exponent to infinity. So with its sign it's a rank, and a step adds or
@@ -45,6 +46,41 @@ pub inline fn down(x: F16) -> F16 {
 // These two are for callers that have already ruled out a NaN.
 internal inline fn number_up(x: F16) -> F16 { from_rank(min(rank(x) + 1, infinity_rank)) }
 internal inline fn number_down(x: F16) -> F16 { from_rank(max(rank(x) - 1, -infinity_rank)) }
+
+// These two return `x` times 2^k, rounded down or up if that isn't a half float. An infinity stays
+// as it is. The caller has to rule out a NaN.
+internal inline fn scaled_down(x: F16, k: Int) -> F16 { from_rank(scaled_rank(rank(x), k)) }
+internal inline fn scaled_up(x: F16, k: Int) -> F16 { from_rank(-scaled_rank(-rank(x), k)) }
+
+// 2^40 takes the smallest half float beyond the largest, and 2^-40 takes the largest below the
+// smallest. So going further changes no answer.
+const widest_shift = 40
+
+// Scales the half float of rank `n`, and rounds down.
+inline fn scaled_rank(n: i32, k: Int) -> i32 {
+  require -magnitude_mask <= n <= magnitude_mask
+
+  // In units of 2^-24, the number's size is `significand` times 2^`exponent`.
+  size = max(n, -n)
+  exponent = max((size >> 10) - 1, 0)
+  significand = size - exponent * 1024
+
+  // A subnormal's significand is shifted to fill 11 bits, as the others do.
+  spare = i32(u32(significand).leading_zeros()) - 21
+  new_exponent = exponent - spare + i32(k.clamp(-widest_shift, widest_shift))
+
+  // A result that's subnormal loses bits. With its sign put back, a shift rounds it down.
+  sign: i32 = if n < 0 { -1 } else { 1 }
+  kept = (sign * (significand << spare)) >> (-new_exponent).clamp(0, 11)
+  scaled = sign * max(new_exponent, 0) * 1024 + kept
+
+  // Rounding down takes a number that overflows to 65,504 or to negative infinity.
+  if size == 0 or size == infinity_rank {
+    n
+  } else {
+    scaled.clamp(-infinity_rank, infinity_rank - 1)
+  }
+}
 
 internal inline fn is_nan(x: F16) -> Bool { (x.bits() & magnitude_mask) > infinity_rank }
 internal inline fn is_finite(x: F16) -> Bool { (x.bits() & magnitude_mask) < infinity_rank }

@@ -39,6 +39,7 @@ fn main() {
   pairs = timing.inputs_with_size([signed], "intervals", _ => count)
   positive = timing.inputs_with_size([random_intervals(3, 0.0)], "intervals", _ => count)
   decay = Interval.parse("0.9")
+  k = Random.below(33) - 16  // A constant would let the compiler skip some of the work.
 
   report = timing.run((edit bench) => {
     bench.time("add", pairs, ((xs, ys)) => combine(xs, ys, (x, y) => x.add(y)))
@@ -47,6 +48,7 @@ fn main() {
     bench.time("divide", pairs, ((xs, ys)) => combine(xs, ys, (x, y) => x.divide(y)))
     bench.time("square", pairs, ((xs, _)) => xs.map(x => x.square()))
     bench.time("sqrt", positive, xs => xs.map(x => x.sqrt()))
+    bench.time("scale", pairs, ((xs, ys)) => combine(xs, ys, (x, _) => x.scale_by_power_of_two(k)))
     bench.time("filter", positive, xs => smooth(xs, decay))
   })
 

@@ -27,6 +27,17 @@ pub fn square(x: Ends) -> Ends {
 
 pub fn sqrt(x: Ends) -> Ends { widened([max(x.lower, 0.0).sqrt(), x.upper.sqrt()]) }
 
+// An F64 holds a half float times 2^k exactly, if k is within 900 of zero.
+pub fn scale(x: Ends, k: Int) -> Ends {
+  require -900 <= k <= 900
+
+  (lower, upper) = (F64(x.lower).ldexp(k), F64(x.upper).ldexp(k))
+  Ends {
+    lower: halves[halves.partition_point(half => F64(half) <= lower) - 1],
+    upper: halves[halves.partition_point(half => F64(half) < upper)],
+  }
+}
+
 // A corner such as inf - inf has no value. The corners beside it reach as far as the members do.
 fn at_corners(x: Ends, y: Ends, f: fn(F32, F32) -> F32) -> List<F32> {
   corners = [f(x.lower, y.lower), f(x.lower, y.upper), f(x.upper, y.lower), f(x.upper, y.upper)]
