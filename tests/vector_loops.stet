@@ -1,6 +1,7 @@
 // Runs each operation in a loop over lists, and compares its answers with the plain version's.
 // Tests aren't optimized, so test/vector_loops.sh builds this to reach the vector instructions.
 
+import half { F16 }
 import outward { Interval }
 import random
 import ./plain { Ends }
@@ -59,6 +60,25 @@ fn is_right(
   true
 }
 
+// Each end is scaled by itself, so the points cover every end. Beyond 2^40 either way, every finite
+// end but zero is out of range.
+fn is_scaling_right() -> Bool {
+  halves = List.filled_by(0x10000, bits => F16.from_bits(u16(bits)))
+  points = halves.filter(x => not x.to_f32().is_nan()).map(x => Interval.point(x))
+  operands = (points + awkward_intervals()).map(x => Operands { x, y: x })
+  for k in -45..=45 {
+    is_right_for_k = is_right(
+      "scaling by 2^{k}",
+      operands,
+      (x, _) => x.scale_by_power_of_two(k),
+      (x, _) => plain.scale(x, k),
+    )
+    if not is_right_for_k { return false }
+  }
+
+  true
+}
+
 inline fn root(x: Interval) -> Interval {
   x.sqrt() catch _ { panic("only intervals with a root are passed") }
 }
@@ -81,6 +101,7 @@ fn main() -> u8 {
     is_right("divide", all, (x, y) => x.divide(y), plain.divide),
     is_right("square", all, (x, _) => x.square(), (x, _) => plain.square(x)),
     is_right("sqrt", with_roots, (x, _) => root(x), (x, _) => plain.sqrt(x)),
+    is_scaling_right(),
   ]
 
   if verdicts.has(false) { 1 } else { 0 }
