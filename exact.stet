@@ -17,6 +17,10 @@ pub spec fn scientific(units: Int, exponent: Int) -> Fraction {
   Fraction { numerator: units * Int(10).power(exponent), denominator: Int(10).power(-exponent) }
 }
 
+pub spec fn power_of_two(k: Int) -> Fraction {
+  Fraction { numerator: Int(2).power(k), denominator: Int(2).power(-k) }
+}
+
 // The number that a text such as "-1.25e3" spells, or none if it isn't a decimal.
 pub spec fn written_number(text: [u8]) -> Fraction? {
   is_negative = text.starts_with("-")
@@ -86,6 +90,11 @@ pub spec fn Bound.at_most(self, other: Bound) -> Bool {
   self is :minus_infinity or other is :infinity
 }
 
+// The bound times 2^k. An infinity stays as it is.
+pub spec fn Bound.scaled(self, k: Int) -> Bound {
+  if self is :finite(x) { :finite(x.times(power_of_two(k))) } else { self }
+}
+
 // A square root needn't be a fraction, so these compare a bound with one by squaring the bound.
 pub spec fn Bound.at_most_root_of(self, x: Fraction) -> Bool {
   :finite(end) = self else return self is :minus_infinity
@@ -105,6 +114,7 @@ pub proof fn examples() {
   claim half.minus(third) == Fraction { numerator: 5, denominator: 6 }
   claim half.times(third.inverse()) == Fraction { numerator: -3, denominator: 2 }
   claim third.at_most(half) and not half.at_most(third)
+  claim power_of_two(3) == whole_number(8) and power_of_two(-1) == half
   claim written_number("-1.25e1") == Fraction { numerator: -125, denominator: 10 }
   claim written_number("+3E2") == Fraction { numerator: 300, denominator: 1 }
   claim written_number("1e") is none

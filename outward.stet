@@ -12,7 +12,12 @@ import ./proofs/float_errors { End, end_of, greater_end, is_between, lesser_end,
 import ./steps
 import ./tallies { Tally, as_fraction, infinite_units }
 
-part layers, terms, proofs/making_lemmas, proofs/operation_lemmas, proofs/total_lemmas
+part layers
+part terms
+part proofs/making_lemmas
+part proofs/operation_lemmas
+part proofs/scaling_lemmas
+part proofs/total_lemmas
 
 const negative_zero = 0x8000
 
@@ -60,6 +65,17 @@ pub spec fn Interval.is_narrowest_with(self, x: Fraction) -> Bool {
     (half, bound) = (F32.from_half_bits(bits), bound_of(F16.from_bits(bits)))
     not (@lower().to_f32() < half and bound.at_most(:finite(x)))
       and not (Bound.finite(x).at_most(bound) and half < @upper().to_f32())
+  }
+}
+
+// Whether its lower end is the greatest half float that's at most `low`, and its upper end is the
+// least that's at least `high`.
+pub spec fn Interval.is_narrowest_over(self, low: Bound, high: Bound) -> Bool {
+  every bits: u16 {
+    (half, bound) = (F32.from_half_bits(bits), bound_of(F16.from_bits(bits)))
+    half.is_nan()
+      or ((half <= @lower().to_f32()) == bound.at_most(low)
+        and (@upper().to_f32() <= half) == high.at_most(bound))
   }
 }
 
@@ -317,7 +333,20 @@ pub inline fn Interval.sqrt(self) -> Interval fails Problem {
 // Multiplies both ends by 2^k, and steps neither. An end that overflows, or that loses bits among
 // the subnormals, is rounded outward.
 pub inline fn Interval.scale_by_power_of_two(self, k: Int) -> Interval {
-  between(steps.scaled_down(@lower(), k), steps.scaled_up(@upper(), k))
+  claim every x: Fraction {
+    if @has(x) { result.has(x.times(exact.power_of_two(k))) }
+  }
+
+  claim result.is_narrowest_over(bound_of(@lower()).scaled(k), bound_of(@upper()).scaled(k))
+  claim if k == 0 { result == self }
+
+  proof scaled_ends_are_in_order(self, k)
+  scaled = between(steps.scaled_down(@lower(), k), steps.scaled_up(@upper(), k))
+  proof scaled_ends_are_narrowest(self, k, scaled)
+  proof scaled_members_are_inside(self, k, scaled)
+  proof steps.a_zero_shift_changes_nothing(@lower())
+  proof steps.a_zero_shift_changes_nothing(@upper())
+  scaled
 }
 
 // Rounds the ends to half floats, and moves each one step outward.

@@ -11,7 +11,7 @@ must not panic
 
 import half { F16 }
 
-part proofs/step_lemmas, proofs/rounding_lemmas
+part proofs/step_lemmas, proofs/rounding_lemmas, proofs/shift_lemmas
 
 const sign_bit = 0x8000
 const magnitude_mask = 0x7fff
@@ -60,26 +60,32 @@ const widest_shift = 40
 inline fn scaled_rank(n: i32, k: Int) -> i32 {
   require -magnitude_mask <= n <= magnitude_mask
 
-  // In units of 2^-24, the number's size is `significand` times 2^`exponent`.
+  (significand, exponent) = normalized(n)
+  scaled = rank_at_most(significand, exponent + i32(k.clamp(-widest_shift, widest_shift)))
+  if n == 0 or max(n, -n) == infinity_rank { n } else { scaled }
+}
+
+// Splits the half float of rank `n` into a signed significand and an exponent, in units of 2^-24. A
+// subnormal's significand is shifted to fill 11 bits, as the others do.
+inline fn normalized(n: i32) -> (i32, i32) {
+  require -magnitude_mask <= n <= magnitude_mask
+
   size = max(n, -n)
   exponent = max((size >> 10) - 1, 0)
   significand = size - exponent * 1024
-
-  // A subnormal's significand is shifted to fill 11 bits, as the others do.
   spare = i32(u32(significand).leading_zeros()) - 21
-  new_exponent = exponent - spare + i32(k.clamp(-widest_shift, widest_shift))
+  (if n < 0 { -(significand << spare) } else { significand << spare }, exponent - spare)
+}
 
-  // A result that's subnormal loses bits. With its sign put back, a shift rounds it down.
-  sign: i32 = if n < 0 { -1 } else { 1 }
-  kept = (sign * (significand << spare)) >> (-new_exponent).clamp(0, 11)
-  scaled = sign * max(new_exponent, 0) * 1024 + kept
+// The reverse of `normalized`. It rounds down, so a subnormal loses its low bits, and a number that
+// overflows gets 65,504 or negative infinity.
+inline fn rank_at_most(significand: i32, exponent: i32) -> i32 {
+  require -2048 < significand < 2048, -128 < exponent < 128
 
-  // Rounding down takes a number that overflows to 65,504 or to negative infinity.
-  if size == 0 or size == infinity_rank {
-    n
-  } else {
-    scaled.clamp(-infinity_rank, infinity_rank - 1)
-  }
+  start = max(exponent, 0) * 1024
+  kept = significand >> (-exponent).clamp(0, 11)
+  n = if significand < 0 { kept - start } else { kept + start }
+  n.clamp(-infinity_rank, infinity_rank - 1)
 }
 
 internal inline fn is_nan(x: F16) -> Bool { (x.bits() & magnitude_mask) > infinity_rank }

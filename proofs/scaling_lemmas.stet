@@ -1,0 +1,90 @@
+// Shows that scaling gives the narrowest interval around the exact result.
+
+part of outward
+
+proof fn a_scaled_end_compares_alike(end: F16, k: Int, half: F16) {
+  (low, high) = (steps.scaled_down(end, k), steps.scaled_up(end, k))
+
+  require not end.to_f32().is_nan(),
+    not half.to_f32().is_nan(),
+    Int.min_value() <= k <= Int.max_value()
+
+  claim not low.to_f32().is_nan() and not high.to_f32().is_nan()
+  claim low.bits() != negative_zero and high.bits() != negative_zero
+  claim (half.to_f32() <= low.to_f32()) == bound_of(half).at_most(bound_of(end).scaled(k))
+  claim (high.to_f32() <= half.to_f32()) == bound_of(end).scaled(k).at_most(bound_of(half))
+
+  steps.value_orders_floats(end, half)
+  steps.scaling_rounds_outward(end, k, half)
+  steps.value_orders_floats(low, half)
+  steps.value_orders_floats(half, high)
+  prove (steps.excess(half, end, k) <= 0) == bound_of(half).at_most(bound_of(end).scaled(k))
+  prove (steps.excess(half, end, k) >= 0) == bound_of(end).scaled(k).at_most(bound_of(half))
+}
+
+proof fn scaling_keeps_bounds_in_order(a: Bound, b: Bound, k: Int) {
+  require a.at_most(b)
+  claim a.scaled(k).at_most(b.scaled(k))
+
+  exact.times_keeps_order(a, b, :finite(exact.power_of_two(k)))
+}
+
+proof fn scaled_ends_are_in_order(xs: Interval, k: Int) {
+  (low, high) = (steps.scaled_down(xs.lower(), k), steps.scaled_up(xs.upper(), k))
+
+  require Int.min_value() <= k <= Int.max_value()
+
+  claim low.to_f32() <= high.to_f32()
+    and low.bits() != negative_zero
+    and high.bits() != negative_zero
+
+  (a, b) = (bound_of(xs.lower()), bound_of(xs.upper()))
+  a_scaled_end_compares_alike(xs.lower(), k, xs.lower())
+  a_scaled_end_compares_alike(xs.upper(), k, xs.upper())
+  a_scaled_end_compares_alike(xs.lower(), k, low)
+  a_scaled_end_compares_alike(xs.upper(), k, high)
+  float_errors.orders_agree(xs.low(), xs.high())
+  scaling_keeps_bounds_in_order(a, b, k)
+  exact.order_is_transitive(bound_of(low), a.scaled(k), b.scaled(k))
+  exact.order_is_transitive(bound_of(low), b.scaled(k), bound_of(high))
+  float_errors.orders_agree(end_of(low), end_of(high))
+}
+
+proof fn scaled_ends_are_narrowest(xs: Interval, k: Int, scaled: Interval) {
+  require Int.min_value() <= k <= Int.max_value()
+  require scaled.lower() == steps.scaled_down(xs.lower(), k)
+  require scaled.upper() == steps.scaled_up(xs.upper(), k)
+
+  (low, high) = (bound_of(xs.lower()).scaled(k), bound_of(xs.upper()).scaled(k))
+  claim scaled.is_narrowest_over(low, high)
+
+  prove every bits: u16 {
+    (half, bound) = (F32.from_half_bits(bits), bound_of(F16.from_bits(bits)))
+    half.is_nan()
+      or ((half <= scaled.lower().to_f32()) == bound.at_most(low)
+        and (scaled.upper().to_f32() <= half) == high.at_most(bound))
+  } by {
+    if not F32.from_half_bits(bits).is_nan() {
+      a_scaled_end_compares_alike(xs.lower(), k, F16.from_bits(bits))
+      a_scaled_end_compares_alike(xs.upper(), k, F16.from_bits(bits))
+    }
+  }
+}
+
+proof fn scaled_members_are_inside(xs: Interval, k: Int, scaled: Interval) {
+  (a, b) = (bound_of(xs.lower()), bound_of(xs.upper()))
+
+  require scaled.is_narrowest_over(a.scaled(k), b.scaled(k))
+
+  claim every x: Fraction {
+    if xs.has(x) { scaled.has(x.times(exact.power_of_two(k))) }
+  } by {
+    member = Bound.finite(x)
+    scaling_keeps_bounds_in_order(a, member, k)
+    scaling_keeps_bounds_in_order(member, b, k)
+    prove bound_of(scaled.lower()).at_most(a.scaled(k))
+    prove b.scaled(k).at_most(bound_of(scaled.upper()))
+    exact.order_is_transitive(bound_of(scaled.lower()), a.scaled(k), member.scaled(k))
+    exact.order_is_transitive(member.scaled(k), b.scaled(k), bound_of(scaled.upper()))
+  }
+}
