@@ -349,6 +349,23 @@ pub inline fn Interval.scale_by_power_of_two(self, k: Int) -> Interval {
   scaled
 }
 
+// This covers any factor that contains 2^k, and so 2^k itself, where that's a half float.
+pub proof fn scaling_is_never_wider_than_multiplying(x: Interval, k: Int, factor: Interval) {
+  require Int.min_value() <= k <= Int.max_value(), factor.has(exact.power_of_two(k))
+
+  (scaled, products) = (x.scale_by_power_of_two(k), x.multiply(factor))
+  claim products.lower().to_f32() <= scaled.lower().to_f32()
+  claim scaled.upper().to_f32() <= products.upper().to_f32()
+
+  products_span_the_scaled_ends(x, k, factor)
+  the_narrowest_is_inside(
+    scaled,
+    bound_of(x.lower()).scaled(k),
+    bound_of(x.upper()).scaled(k),
+    products,
+  )
+}
+
 // Rounds the ends to half floats, and moves each one step outward.
 //
 // One step is enough, although the ends have then been rounded twice. Every half float is also an

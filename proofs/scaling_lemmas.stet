@@ -88,3 +88,49 @@ proof fn scaled_members_are_inside(xs: Interval, k: Int, scaled: Interval) {
     exact.order_is_transitive(member.scaled(k), b.scaled(k), bound_of(scaled.upper()))
   }
 }
+
+// This goes by the corners and not by the members, since a lone infinity has none.
+proof fn products_span_the_scaled_ends(xs: Interval, k: Int, ys: Interval) {
+  (a, b, c, d) = (xs.low(), xs.high(), ys.low(), ys.high())
+  products = xs.multiply(ys)
+
+  require ys.has(exact.power_of_two(k))
+
+  claim products.spans(a.bound.scaled(k)) and products.spans(b.bound.scaled(k))
+
+  products_span_the_corners(xs, ys)
+  factor = Bound.finite(exact.power_of_two(k))
+  float_errors.orders_agree(a, b)
+  corners_limit_a_product(a.bound, a.bound, b.bound, c.bound, factor, d.bound, products)
+  corners_limit_a_product(a.bound, b.bound, b.bound, c.bound, factor, d.bound, products)
+  scaling_is_multiplying(a.bound, k)
+  scaling_is_multiplying(b.bound, k)
+}
+
+proof fn scaling_is_multiplying(a: Bound, k: Int) {
+  claim a.scaled(k) == a.times(:finite(exact.power_of_two(k)))
+}
+
+proof fn products_span_the_corners(xs: Interval, ys: Interval) {
+  (a, b, c, d) = (xs.low(), xs.high(), ys.low(), ys.high())
+  products = xs.multiply(ys)
+
+  claim products.spans(a.bound.times(c.bound)) and products.spans(a.bound.times(d.bound))
+  claim products.spans(b.bound.times(c.bound)) and products.spans(b.bound.times(d.bound))
+
+  (ac, ad, bc, bd) =
+    (product_or_zero(a, c), product_or_zero(a, d), product_or_zero(b, c), product_or_zero(b, d))
+  least = lesser(lesser(ac, ad), lesser(bc, bd))
+  greatest = greater(greater(ac, ad), greater(bc, bd))
+  prove products.clears(least, greatest)
+  a_corner_is_inside(a, c, least, greatest, products)
+  a_corner_is_inside(a, d, least, greatest, products)
+  a_corner_is_inside(b, c, least, greatest, products)
+  a_corner_is_inside(b, d, least, greatest, products)
+}
+
+proof fn the_narrowest_is_inside(narrowest: Interval, low: Bound, high: Bound, other: Interval) {
+  require narrowest.is_narrowest_over(low, high), other.spans(low), other.spans(high)
+  claim other.lower().to_f32() <= narrowest.lower().to_f32()
+  claim narrowest.upper().to_f32() <= other.upper().to_f32()
+}
