@@ -358,12 +358,6 @@ pub proof fn scaling_is_never_wider_than_multiplying(x: Interval, k: Int, factor
   claim scaled.upper().to_f32() <= products.upper().to_f32()
 
   products_span_the_scaled_ends(x, k, factor)
-  the_narrowest_is_inside(
-    scaled,
-    bound_of(x.lower()).scaled(k),
-    bound_of(x.upper()).scaled(k),
-    products,
-  )
 }
 
 // Rounds the ends to half floats, and moves each one step outward.

@@ -42,7 +42,7 @@ internal spec fn Bound.times(self, other: Bound) -> Bound {
 
 internal proof fn times_commutes(a: Bound, b: Bound) { claim a.times(b) == b.times(a) }
 
-internal proof fn times_keeps_order(a: Bound, b: Bound, factor: Bound) {
+proof fn times_keeps_order(a: Bound, b: Bound, factor: Bound) {
   require a.at_most(b)
   claim if not factor.is_negative() { a.times(factor).at_most(b.times(factor)) }
   claim if factor.is_negative() { b.times(factor).at_most(a.times(factor)) }

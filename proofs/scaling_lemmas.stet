@@ -25,8 +25,6 @@ proof fn a_scaled_end_compares_alike(end: F16, k: Int, half: F16) {
 proof fn scaling_keeps_bounds_in_order(a: Bound, b: Bound, k: Int) {
   require a.at_most(b)
   claim a.scaled(k).at_most(b.scaled(k))
-
-  exact.times_keeps_order(a, b, :finite(exact.power_of_two(k)))
 }
 
 proof fn scaled_ends_are_in_order(xs: Interval, k: Int) {
@@ -81,11 +79,11 @@ proof fn scaled_members_are_inside(xs: Interval, k: Int, scaled: Interval) {
   } by {
     member = Bound.finite(x)
     scaling_keeps_bounds_in_order(a, member, k)
-    scaling_keeps_bounds_in_order(member, b, k)
-    prove bound_of(scaled.lower()).at_most(a.scaled(k))
-    prove b.scaled(k).at_most(bound_of(scaled.upper()))
     exact.order_is_transitive(bound_of(scaled.lower()), a.scaled(k), member.scaled(k))
-    exact.order_is_transitive(member.scaled(k), b.scaled(k), bound_of(scaled.upper()))
+
+    // The upper end is the mirror image.
+    scaling_keeps_bounds_in_order(member, b, k)
+    prove b.scaled(k).at_most(bound_of(scaled.upper()))
   }
 }
 
@@ -127,10 +125,4 @@ proof fn products_span_the_corners(xs: Interval, ys: Interval) {
   a_corner_is_inside(a, d, least, greatest, products)
   a_corner_is_inside(b, c, least, greatest, products)
   a_corner_is_inside(b, d, least, greatest, products)
-}
-
-proof fn the_narrowest_is_inside(narrowest: Interval, low: Bound, high: Bound, other: Interval) {
-  require narrowest.is_narrowest_over(low, high), other.spans(low), other.spans(high)
-  claim other.lower().to_f32() <= narrowest.lower().to_f32()
-  claim narrowest.upper().to_f32() <= other.upper().to_f32()
 }

@@ -58,14 +58,6 @@ proof fn a_scaled_rank_is_rounded_down(n: i32, k: Int, half: i32) {
     == (value_at(half) * Int(2).power(-k) <= value_at(n) * Int(2).power(k))
 
   near = max(-widest_shift, min(k, widest_shift))
-  values_rise_with_ranks(0, half)
-  values_rise_with_ranks(-infinity_rank, half)
-  values_rise_with_ranks(half, infinity_rank)
-  values_rise_with_ranks(-infinity_rank, n)
-  values_rise_with_ranks(n, infinity_rank)
-  prove value_at(0) == 0
-    and value_at(infinity_rank) == 1 << 40
-    and value_at(-infinity_rank) == -(1 << 40)
   wider_shifts_compare_alike(value_at(half), value_at(n), k)
   if n != 0 {
     (significand, exponent) = normalized(n)
@@ -78,11 +70,6 @@ proof fn a_scaled_rank_is_rounded_down(n: i32, k: Int, half: i32) {
 proof fn shifts_add_up(significand: Int, first: Int, second: Int, n: Int) {
   require first >= 0, second >= 0, (significand << first) == n * 1024
   claim (significand << (first + second)) == (n << second) * 1024
-
-  shift_is_power(first)
-  shift_is_power(second)
-  shift_is_power(first + second)
-  power_of_sum(2, first, second)
 }
 
 proof fn normalizing_keeps_the_value(n: i32) {
@@ -104,19 +91,10 @@ proof fn a_rank_is_rounded_down(significand: i32, exponent: i32, half: i32) {
 
   claim (half <= n) == ((value_at(half) << 50) <= target)
 
-  a_rank_is_within_a_step(significand, exponent)
-  values_rise_with_ranks(n, half)
+  // The target is from rank `n` up to the next, unless it's out of range.
+  prove n == -infinity_rank or (value_at(n) << 50) <= target by bits
+  prove n == infinity_rank - 1 or (value_at(n + 1) << 50) > target by bits  // The other side.
   values_rise_with_ranks(half, n + 1)
-}
-
-proof fn a_rank_is_within_a_step(significand: i32, exponent: i32) {
-  n = rank_at_most(significand, exponent)
-  target = Int(significand) << (exponent + 50)
-
-  require 1024 <= max(significand, -significand) < 2048, -50 <= exponent < 70
-
-  claim n == -infinity_rank or (value_at(n) << 50) <= target by bits
-  claim n == infinity_rank - 1 or (value_at(n + 1) << 50) > target by bits
 }
 
 proof fn wider_shifts_compare_alike(m: Int, n: Int, k: Int) {
@@ -126,17 +104,11 @@ proof fn wider_shifts_compare_alike(m: Int, n: Int, k: Int) {
 
   claim ((m << 40) <= (n << (near + 40))) == (m * Int(2).power(-k) <= n * Int(2).power(k))
 
-  shift_is_power(40)
   shift_is_power(near + 40)
-  if k > widest_shift {
-    power_grows_with_exponent(2, widest_shift, k)
-  } else if k < -widest_shift {
-    power_grows_with_exponent(2, widest_shift, -k)
-  } else if k >= 0 {
-    power_of_sum(2, k, 40)
-  } else {
-    power_of_sum(2, k + 40, -k)
-  }
+  if 0 <= k <= widest_shift { power_of_sum(2, k, 40) }
+
+  // A wider shift only takes a number further past every half float.
+  if k > widest_shift { power_grows_with_exponent(2, widest_shift, k) }
 }
 
 internal proof fn a_zero_shift_changes_nothing(x: F16) {
