@@ -41,6 +41,7 @@ Each is the narrowest interval that does so. A NaN, reversed ends or text that i
 | `x.divide(y)` | The whole line, if `y` contains zero |
 | `x.square()` | Never wider than `x.multiply(x)`, and often narrower when `x` has members on both sides of zero |
 | `x.sqrt()` | Leaves out negative members, and fails if they all are |
+| `x.scale_by_power_of_two(k)` | `x` times 2^k, for any whole number `k`, with no step at either end |
 | `x.lower()`, `x.upper()` | The ends, as `half.F16` |
 | `x.width()`, `x.midpoint()` | Exact, as F64 |
 | `x.contains(number)`, `x == y`, `"{x}"` | An interval prints every digit of its ends |
@@ -52,6 +53,25 @@ An interval doesn't know where it came from, so `x.subtract(x)` is about twice a
 A narrow result can mislead you in two cases:
 - **An input has already overflowed.** `point` and `from_float` turn an infinity into `[Infinity, Infinity]`, which has a width of 0 and no real members. 1000 divided by it is a step either side of zero, whatever the number was before it overflowed. Pass the number itself, or use `Interval.new` to make `[65504, Infinity]`.
 - **A root may not exist.** `sqrt` leaves out negative members without saying so, and the root of 1 - 1.0001 comes back as about [0, 0.00024]. If that matters, look at `x.lower()` first.
+
+## Scaling by a power of two
+`multiply` costs a step at each end, even by a power of two. `x.scale_by_power_of_two(k)` doesn't, it never fails, and 2^k needn't be a half float. The squares of 300 and 400 overflow, so this finds the length of (300, 400) by shrinking them first.
+
+```stet
+import local/outward { Interval }
+
+fn main() {
+  (x, y) = (Interval.parse("300"), Interval.parse("400"))
+  Console.print("{x.square().add(y.square()).sqrt()}")  // [255.75, Infinity]
+
+  (small_x, small_y) = (x.scale_by_power_of_two(-9), y.scale_by_power_of_two(-9))
+  root = small_x.square().add(small_y.square()).sqrt()
+  Console.print("{root}")                           // [0.9755859375, 0.9775390625]
+  Console.print("{root.scale_by_power_of_two(9)}")  // [499.5, 500.5]
+}
+```
+
+Zero and infinite ends stay as they are. Any other end is scaled exactly, unless it overflows or loses bits among the subnormals (below 2^-14). Then it's rounded outward, and scaling back doesn't undo that. So 60,000 scaled by 2^1 is [65504, Infinity], and 2^-24 scaled by 2^-1 is [0, 2^-24].
 
 ## Bounding a model
 A loop of `add` costs a step for every term, so 1,024 ones come to [713.5, 1507]. `Interval.sum` gives [1024, 1024].
@@ -107,10 +127,12 @@ On a layer of 4,096 rows by 4,096 inputs, bench/layer.stet measured about 0.2 s,
 ## What's proved, and what isn't
 **Proved**
 - For all six operations, the exact result is inside the interval, whichever rational members of the inputs you pick. That includes intervals with infinite ends, though an infinity isn't itself such a member. It leaves out a zero divisor and the root of a negative number, which have no result.
-- The same goes for a sum, a dot product and each output of a layer, of any length, and for ReLU.
+- The same goes for a sum, a dot product and each output of a layer, of any length, for ReLU, and for scaling by 2^k, whatever k is.
 - A sum, a dot product or an output is the narrowest such interval, unless it uses a lone infinity (`[Infinity, Infinity]` or its negative), and then it's the whole line. Reordering its terms never changes it.
 - A dot product or a layer fails exactly when its lengths don't match. Otherwise a layer gives one output for each row, in order.
 - ReLU makes each negative end zero, and leaves any other as it is.
+- Scaling by 2^k rounds each exact end outward to the nearest half float, so one that's already a half float isn't moved, and zero and infinite ends stay as they are. Scaling by 2^0 gives back the same interval.
+- A scaled interval lies inside the one that `multiply` gives for any factor that contains 2^k, so it's never wider.
 - No member is further from the answer than the error bound, and some member is that far. The bound is infinite exactly when the answer or an end isn't finite.
 - Every interval's lower end is at most its upper end, and neither is NaN. A zero end is the positive zero, so `==` is true exactly when the ends are the same numbers.
 - Stepping up never gives a smaller number, stepping down never gives a larger one, and neither skips a half float. A step stands still only at a NaN or at the infinity that it's heading for. Stepping up from 65,504 gives infinity.
@@ -132,6 +154,6 @@ The claims are in outward.stet, layers.stet, terms.stet and steps.stet. They're 
 
 **Only tested**
 - That the result of each of the six operations is as narrow as the spec says. Each end is proved to move exactly one step after it's rounded, but a needlessly wide pair of single-precision ends would still pass. So the operations are compared with a plain version, on random intervals and on every pair of intervals whose ends are awkward, such as zero, subnormals and infinities. Square and square root are also tried on every half float.
-- That optimized code gives the same answers. test/vector_loops.sh builds a loop over lists for each operation, checks that it's vectorized, and compares it with the plain version on those awkward pairs and 200,000 random ones. slow/every_pair.stet checks that the exact result of the four binary operations is inside, on all four billion pairs of finite half floats. It takes over a minute of processor time, so run it by hand.
+- That optimized code gives the same answers. test/vector_loops.sh builds a loop over lists for each operation, checks that it's vectorized, and compares it with the plain version on those awkward pairs and 200,000 random ones. It tries scaling on every half float, for each k from -45 to 45. slow/every_pair.stet checks that the exact result of the four binary operations is inside, on all four billion pairs of finite half floats. It takes over a minute of processor time, so run it by hand.
 - That an optimized layer gives the same answers. test/large_layer.sh compares one of 4,096 rows by 4,096 inputs, and 20,000 small ones, with a plain version.
 - Widths, midpoints, `contains` on an interval of more than one value, printing, and which `Problem` a refusal gives.
