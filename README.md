@@ -125,35 +125,46 @@ An interval takes four bytes, and nothing in a calculation allocates but a layer
 On a layer of 4,096 rows by 4,096 inputs, bench/layer.stet measured about 0.2 s, where a loop of `multiply` and `add` along each row took 0.5 s. With infinite ends scattered through half of the entries, the layer took 0.4 s.
 
 ## What's proved, and what isn't
+A *member* is a real number in an interval. A *lone infinity*, `[Infinity, Infinity]` or its negative, has no members.
+
 **Proved**
-- For all six operations, the exact result is inside the interval, whichever rational members of the inputs you pick. That includes intervals with infinite ends, though an infinity isn't itself such a member. It leaves out a zero divisor and the root of a negative number, which have no result.
-- The same goes for a sum, a dot product and each output of a layer, of any length, for ReLU, and for scaling by 2^k, whatever k is.
-- A sum, a dot product or an output is the narrowest such interval, unless it uses a lone infinity (`[Infinity, Infinity]` or its negative), and then it's the whole line. Reordering its terms never changes it.
-- A dot product or a layer fails exactly when its lengths don't match. Otherwise a layer gives one output for each row, in order.
-- ReLU makes each negative end zero, and leaves any other as it is.
-- Scaling by 2^k rounds each exact end outward to the nearest half float, so one that's already a half float isn't moved, and zero and infinite ends stay as they are. Scaling by 2^0 gives back the same interval.
-- A scaled interval lies inside the one that `multiply` gives for any factor that contains 2^k, so it's never wider.
-- No member is further from the answer than the error bound, and some member is that far. The bound is infinite exactly when the answer or an end isn't finite.
-- Every interval's lower end is at most its upper end, and neither is NaN. A zero end is the positive zero, so `==` is true exactly when the ends are the same numbers.
-- Stepping up never gives a smaller number, stepping down never gives a larger one, and neither skips a half float. A step stands still only at a NaN or at the infinity that it's heading for. Stepping up from 65,504 gives infinity.
-- An interval made from one half float contains that value and no other, and only a NaN is refused.
-- A float, a `Decimal` or a decimal text gets the narrowest interval that contains its exact value, however many digits the text has and whatever its exponent. Only a NaN, or text that isn't a decimal, is refused.
-- `new` gives the ends that it's given, and fails exactly when they're NaN or reversed. `hull` gives the lesser lower end and the greater upper end.
+
+Making an interval:
+- Every interval's lower end is at most its upper end, and neither is NaN. `==` is true exactly when the ends are the same numbers.
+- `point` gives an interval that contains its half float and nothing else. It refuses only a NaN.
+- A float, a `Decimal` or a decimal text of any length gets the narrowest interval that contains its exact value. Only a NaN, or text that isn't a decimal, is refused.
+- `new` keeps the ends that you give it, and fails exactly when they're NaN or reversed. `hull` gives the lesser lower end and the greater upper end.
+
+Calculating:
+- Whichever members you pick, the exact result is inside the interval that comes back, if there is a result. That holds for the six operations, scaling, ReLU, and sums, dot products and layers of any length.
 - Dividing by an interval that contains zero gives the whole line.
 - A square root fails exactly when the upper end is negative.
-- Nothing in the package panics, and no rule is left to a check at run time.
+- Scaling by 2^k gives the exact ends where they're half floats, and otherwise the next half float outward. So zero and infinite ends stay as they are, and scaling by 2^0 changes nothing.
+- A scaled interval lies inside the one that `multiply` gives for any factor that contains 2^k.
 
-The claims are in outward.stet, layers.stet, terms.stet and steps.stet. They're written in the unrounded arithmetic of exact.stet, and proofs/ has their lemmas. They go by IEEE 754's definition of a bit pattern, which is proved to be the number that `to_f32` gives.
+Bounding a model:
+- A sum, a dot product or a layer's output is the narrowest interval that holds every exact result. If it uses a lone infinity, it's the whole line. Reordering its terms never changes it.
+- A dot product or a layer fails exactly when its lengths don't match. Otherwise a layer gives one output for each row, in order.
+- ReLU makes each negative end zero, and leaves any other as it is.
+- The error bound is the distance from the answer to the furthest member. It's infinite exactly when the answer or an end isn't finite.
+
+Stepping a half float:
+- A step up or down goes to the very next half float in that direction, so stepping up from 65,504 gives infinity. It stands still only at a NaN, or at the infinity that it's heading for.
+
+Nothing in the package panics, and none of these rules depends on a check at run time.
+
+The claims are in outward.stet, layers.stet, terms.stet and steps.stet. They're written in the unrounded arithmetic of exact.stet, and proofs/ has their lemmas.
 
 **Where the proofs stop**
-- The members in the claims are fractions of any size, and a root is compared by squaring the ends. An irrational member is a limit of such fractions, and an interval includes its ends, so its result is inside too. That last step isn't machine-checked.
-- Which texts are decimals, and what they mean, is defined by `written_number` in exact.stet. It splits a text in the same way as the code does, so the tests also check that with examples, and compare short texts with a separate grammar.
-- `from_decimal` is generic. The function that does its work is proved for 0 to 18 places, and the call of that function for a `Decimal(3)`.
-- The error bound is proved to be a whole number below 2^41, converted to an F64 and divided by 2^24. That neither step rounds is argued and tested, and isn't machine-checked.
+- Give a lone infinity to one of the six operations, and the result may miss the true answer, even if it's wide. 70,000 overflows to `[Infinity, Infinity]` as a half float, and that times 0.001 is [65504, Infinity], which misses 70.
+- The proofs cover every member that's a fraction. Irrational members follow, since fractions come as close to them as you like, but that step isn't machine-checked.
+- Which texts are decimals, and what they mean, is defined by `written_number` in exact.stet. It splits a text as the code does, so the two could share a mistake. The tests check that with examples and a separate grammar.
+- `from_decimal` is proved for `Decimal(3)`. The function that does its work is proved for 0 to 18 places.
+- The error bound is proved as a whole number of 2^-24s. That turning it into an F64 loses nothing is argued and tested, and isn't machine-checked.
 - The proofs are about the source, and take floats to follow IEEE 754.
 
 **Only tested**
-- That the result of each of the six operations is as narrow as the spec says. Each end is proved to move exactly one step after it's rounded, but a needlessly wide pair of single-precision ends would still pass. So the operations are compared with a plain version, on random intervals and on every pair of intervals whose ends are awkward, such as zero, subnormals and infinities. Square and square root are also tried on every half float.
+- That the six operations give away just one step at each end. Their proofs would allow any wider result, even the whole line. So they're compared with a plain version, on random intervals and on every pair of intervals whose ends are awkward, such as zero, subnormals and infinities. Square and square root are also tried on every half float.
 - That optimized code gives the same answers. test/vector_loops.sh builds a loop over lists for each operation, checks that it's vectorized, and compares it with the plain version on those awkward pairs and 200,000 random ones. It tries scaling on every half float, for each k from -45 to 45. slow/every_pair.stet checks that the exact result of the four binary operations is inside, on all four billion pairs of finite half floats. It takes over a minute of processor time, so run it by hand.
 - That an optimized layer gives the same answers. test/large_layer.sh compares one of 4,096 rows by 4,096 inputs, and 20,000 small ones, with a plain version.
 - Widths, midpoints, `contains` on an interval of more than one value, printing, and which `Problem` a refusal gives.
