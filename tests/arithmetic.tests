@@ -38,6 +38,9 @@ expect span(-4.0, 0.0).sqrt() == span(-tiny, tiny)
 expect Interval.whole().sqrt() == span(-tiny, inf)
 expect span(-4.0, -tiny).sqrt() fails :no_real_root
 
+expect Interval.parse("1000").subtract(Interval.parse("1000.4")).sqrt()
+  == span(-tiny, 0.0002443790435791015625)
+
 expect span(inf, inf).subtract(span(inf, inf)) == Interval.whole()
 expect span(inf, inf).add(span(-inf, -inf)) == Interval.whole()
 expect span(inf, inf).divide(span(inf, inf)) == Interval.whole()
