@@ -10,11 +10,12 @@ None.
 4. An interval made from one half float contains that value and no other.
 5. An interval made from a decimal contains the number that I wrote, however many digits it has.
 6. Dividing by an interval that contains zero gives the whole line.
-7. Each of the six operations gives away no more than it has to by the spec: each end is one step from the rounded result.
+7. Each of the six operations gives away no more than it has to by the spec: each end is one step from the rounded result, lone infinities aside.
 8. A sum, a dot product or a layer gives the narrowest interval that meets rule 1, lone infinities aside, so reordering its terms never changes it.
 9. No member is further from my answer than the error bound says.
 10. Scaling by 2^0 gives back the interval that I put in.
 11. Where 2^k is a half float, scaling by it is never wider than multiplying by it.
+12. None of the six operations gives bounds for a value that has already overflowed. If an operand is a lone infinity, I get the whole line, even where the other is zero. Only the root of [-inf, -inf] fails instead.
 
 ## Other rules
 - A zero end is always the positive zero, and so is a step that lands on zero.
@@ -25,7 +26,7 @@ None.
 - An interval with equal ends has a width of 0, even if they're infinite.
 - Squares and roots step both ends, even past zero, so the square of [0, 1] starts at -2^-24, and so does its root.
 - A root leaves out negative members, and fails if every member is negative.
-- An infinity can be made into a point, [inf, inf] or [-inf, -inf], which is a *lone infinity*. It has no real members, so the six operations promise nothing for it but a valid interval.
+- An infinity can be made into a point, [inf, inf] or [-inf, -inf], which is a *lone infinity*. An interval with just one infinite end, such as [65504, inf], isn't one. `hull` treats its ends like any others, so its hull with [1, 2] is [1, inf].
 - The midpoint of an unbounded interval is its infinite end, or 0 for the whole line.
 
 ### Sums, dot products and each output of a layer

@@ -46,6 +46,12 @@ pub spec fn Interval.has(self, x: Fraction) -> Bool {
   bound_of(@lower()).at_most(:finite(x)) and Bound.finite(x).at_most(bound_of(@upper()))
 }
 
+// Whether the number behind this interval could be `x`. Once a number has overflowed to a point at
+// infinity, nothing can tell what it was.
+pub spec fn Interval.may_stand_for(self, x: Fraction) -> Bool {
+  @has(x) or (@lower() == @upper() and bound_of(@lower()) is not :finite(_))
+}
+
 pub spec fn Interval.has_root_of(self, x: Fraction) -> Bool {
   bound_of(@lower()).at_most_root_of(x) and bound_of(@upper()).at_least_root_of(x)
 }
@@ -225,6 +231,7 @@ pub fn Interval.midpoint(self) -> F64 {
 // intervals is vectorized.
 
 pub inline fn Interval.add(self, other: Interval) -> Interval {
+  claim if @has_no_members() or other.has_no_members() { result == Interval.whole() }
   claim every x: Fraction, y: Fraction {
     if @has(x) and other.has(y) { result.has(x.plus(y)) }
   }
@@ -237,6 +244,7 @@ pub inline fn Interval.add(self, other: Interval) -> Interval {
 }
 
 pub inline fn Interval.subtract(self, other: Interval) -> Interval {
+  claim if @has_no_members() or other.has_no_members() { result == Interval.whole() }
   claim every x: Fraction, y: Fraction {
     if @has(x) and other.has(y) { result.has(x.minus(y)) }
   }
@@ -249,6 +257,7 @@ pub inline fn Interval.subtract(self, other: Interval) -> Interval {
 }
 
 pub inline fn Interval.multiply(self, other: Interval) -> Interval {
+  claim if @has_no_members() or other.has_no_members() { result == Interval.whole() }
   claim every x: Fraction, y: Fraction {
     if @has(x) and other.has(y) { result.has(x.times(y)) }
   }
@@ -271,6 +280,7 @@ inline fn product(a: F32, b: F32) -> F32 {
 
 // Returns the whole line if the divisor contains zero, even as an end.
 pub inline fn Interval.divide(self, divisor: Interval) -> Interval {
+  claim if @has_no_members() or divisor.has_no_members() { result == Interval.whole() }
   claim if divisor.contains(0.0) { result == Interval.whole() }
   claim if divisor.has(Fraction { numerator: 0, denominator: 1 }) { result == Interval.whole() }
   claim every x: Fraction, y: Fraction {
@@ -299,6 +309,7 @@ pub inline fn Interval.divide(self, divisor: Interval) -> Interval {
 
 // Both factors are one number, so this can be narrower than `x.multiply(x)` if `x` straddles zero.
 pub inline fn Interval.square(self) -> Interval {
+  claim if @has_no_members() { result == Interval.whole() }
   claim every x: Fraction {
     if @has(x) { result.has(x.times(x)) }
   }
@@ -314,6 +325,7 @@ pub inline fn Interval.square(self) -> Interval {
 // members aren't refused, because widening gives them even to a sum of squares.
 pub inline fn Interval.sqrt(self) -> Interval fails Problem {
   claim fails == (@upper().to_f32() < 0.0)
+  claim if succeeds and @has_no_members() { result == Interval.whole() }
   claim every x: Fraction {
     if @has(x) and x.numerator >= 0 { succeeds and result.has_root_of(x) }
   }
@@ -328,6 +340,17 @@ pub inline fn Interval.sqrt(self) -> Interval fails Problem {
   roots = round_outward(greater(a, 0.0).sqrt(), b.sqrt())
   proof roots_are_inside(self, roots)
   roots
+}
+
+// Whatever the numbers behind the operands were, even if they overflowed, no bounds miss the truth.
+pub proof fn no_operation_misses_the_truth(xs: Interval, x: Fraction, ys: Interval, y: Fraction) {
+  require xs.may_stand_for(x), ys.may_stand_for(y)
+  claim xs.add(ys).has(x.plus(y))
+  claim xs.subtract(ys).has(x.minus(y))
+  claim xs.multiply(ys).has(x.times(y))
+  claim if y.numerator != 0 { xs.divide(ys).has(x.times(y.inverse())) }
+  claim xs.square().has(x.times(x))
+  claim if x.numerator >= 0 and xs.sqrt() returns roots { roots.has_root_of(x) }
 }
 
 // Multiplies both ends by 2^k, and steps neither. An end that overflows, or that loses bits among

@@ -93,15 +93,12 @@ fn check_pair(x: Interval, y: Interval) {
     expect ends(result).lower <= ends(result).upper
   }
 
-  // A lone infinity has no real members, so a valid interval is all that's promised.
-  (xs, ys) = (members(x), members(y))
-  if xs.is_empty() or ys.is_empty() { return }
-
   expect ends(sum) == plain.add(ends(x), ends(y))
   expect ends(difference) == plain.subtract(ends(x), ends(y))
   expect ends(product) == plain.multiply(ends(x), ends(y))
   expect ends(quotient) == plain.divide(ends(x), ends(y))
 
+  (xs, ys) = (members(x), members(y))
   for a in xs {
     for b in ys {
       expect sum.contains(a + b)
@@ -126,9 +123,14 @@ fn contains_root(x: Interval, a: F64) -> Bool {
 
 // Some real members of `x`, which are short enough that F64 arithmetic on them is exact. They
 // include its ends, a number between two half floats, and one that's beyond them all.
+//
+// A lone infinity has none, so it gets numbers that it may have come from. Scaling keeps it, so
+// some of those are small.
 fn members(x: Interval) -> List<F64> {
   (lower, upper) = (number(x.lower()), number(x.upper()))
-  if lower == inf or upper == -inf { return [] }
+  if lower == inf or upper == -inf {
+    return [70_000.0, 1e6, 70.0, tiny].map(a => a.copysign(lower))
+  }
 
   inside = F64(F32(x.midpoint()))
   [lower, upper, inside, 0.0, 1e6, -1e6].filter(a => a.is_finite() and lower <= a <= upper)

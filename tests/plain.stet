@@ -4,28 +4,39 @@ import half { F16 }
 
 pub data Ends { lower: F32, upper: F32 }
 
-pub fn add(x: Ends, y: Ends) -> Ends { widened(at_corners(x, y, (a, b) => a + b)) }
-pub fn subtract(x: Ends, y: Ends) -> Ends { widened(at_corners(x, y, (a, b) => a - b)) }
+const whole_line = Ends { lower: -F32.infinity(), upper: F32.infinity() }
+
+fn is_lone_infinity(x: Ends) -> Bool { x.lower == x.upper and not x.lower.is_finite() }
+
+pub fn add(x: Ends, y: Ends) -> Ends { combined(x, y, (a, b) => a + b) }
+pub fn subtract(x: Ends, y: Ends) -> Ends { combined(x, y, (a, b) => a - b) }
 
 pub fn multiply(x: Ends, y: Ends) -> Ends {
-  widened(at_corners(x, y, (a, b) => if a == 0.0 or b == 0.0 { 0.0 } else { a * b }))
+  combined(x, y, (a, b) => if a == 0.0 or b == 0.0 { 0.0 } else { a * b })
 }
 
 pub fn divide(x: Ends, y: Ends) -> Ends {
-  if y.lower <= 0.0 <= y.upper {
-    return Ends { lower: -F32.infinity(), upper: F32.infinity() }
-  }
+  if y.lower <= 0.0 <= y.upper { return whole_line }
+  combined(x, y, (a, b) => a / b)
+}
 
-  widened(at_corners(x, y, (a, b) => a / b))
+fn combined(x: Ends, y: Ends, f: fn(F32, F32) -> F32) -> Ends {
+  if is_lone_infinity(x) or is_lone_infinity(y) { return whole_line }
+  widened(at_corners(x, y, f))
 }
 
 pub fn square(x: Ends) -> Ends {
+  if is_lone_infinity(x) { return whole_line }
+
   var results: List<F32> = [x.lower * x.lower, x.upper * x.upper]
   if x.lower <= 0.0 <= x.upper { results.push(0.0) }
   widened(results)
 }
 
-pub fn sqrt(x: Ends) -> Ends { widened([max(x.lower, 0.0).sqrt(), x.upper.sqrt()]) }
+pub fn sqrt(x: Ends) -> Ends {
+  if is_lone_infinity(x) { return whole_line }
+  widened([max(x.lower, 0.0).sqrt(), x.upper.sqrt()])
+}
 
 // An F64 holds a half float times 2^k exactly, if k is within 900 of zero.
 pub fn scale(x: Ends, k: Int) -> Ends {
@@ -58,10 +69,7 @@ pub fn sum(terms: [Ends]) -> Ends {
 
 // The product of two half floats is exact in an F32, and a test's totals fit in an i128.
 pub fn dot(xs: [Ends], ys: [Ends]) -> Ends {
-  infinity = F32.infinity()
-  if (xs + ys).any(x => x.lower == infinity or x.upper == -infinity) {
-    return Ends { lower: -infinity, upper: infinity }
-  }
+  if (xs + ys).any(is_lone_infinity) { return whole_line }
 
   var least = List<F32>(), greatest = List<F32>()
   for at, x in xs {

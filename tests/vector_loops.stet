@@ -43,14 +43,8 @@ fn is_right(
 ) -> Bool {
   (xs, ys) = (operands.map(each => each.x), operands.map(each => each.y))
   for at, result in in_vectors(xs, ys, operation) {
-    // A lone infinity has no real members, so the plain version has no answer for it.
     (x, y) = (xs[at], ys[at])
-    expected = if is_lone_infinity(x) or is_lone_infinity(y) {
-      ends(operation(x, y))
-    } else {
-      model(ends(x), ends(y))
-    }
-
+    expected = model(ends(x), ends(y))
     if ends(result) != expected or not is_valid(result) {
       Console.print("{name} of {x} and {y} gave {result}, and not {expected}")
       return false
@@ -81,10 +75,6 @@ fn is_scaling_right() -> Bool {
 
 inline fn root(x: Interval) -> Interval {
   x.sqrt() catch _ { panic("only intervals with a root are passed") }
-}
-
-fn is_lone_infinity(x: Interval) -> Bool {
-  ends(x).lower == F32.infinity() or ends(x).upper == -F32.infinity()
 }
 
 fn is_valid(x: Interval) -> Bool {
