@@ -50,9 +50,9 @@ To step a half float yourself, `import local/outward/steps`, and call `steps.up(
 
 An interval doesn't know where it came from, so `x.subtract(x)` is about twice as wide as `x`. A formula that uses a value several times may get a wider interval than its real error.
 
-A narrow result can mislead you in two cases:
-- **An input has already overflowed.** `point` and `from_float` turn an infinity into `[Infinity, Infinity]`, which has a width of 0 and no real members. 1000 divided by it is a step either side of zero, whatever the number was before it overflowed. Pass the number itself, or use `Interval.new` to make `[65504, Infinity]`.
-- **A root may not exist.** `sqrt` leaves out negative members without saying so, and the root of 1 - 1.0001 comes back as about [0, 0.00024]. If that matters, look at `x.lower()` first.
+**An input that has already overflowed gives the whole line.** `point` and `from_float` turn an infinity into a *lone infinity*, `[Infinity, Infinity]` or `[-Infinity, -Infinity]`. Nothing can tell what that number was, so if any operand of the six operations is one, the result is the whole line, even where the other operand is zero. The one exception is the root of `[-Infinity, -Infinity]`, which fails. Scaling, ReLU and `hull` treat its ends like any other infinite end. An interval with just one infinite end, such as the `[65504, Infinity]` that `parse("70000")` gives, isn't a lone infinity, and keeps its other bound.
+
+**A root may not exist,** so a narrow result can mislead you. `sqrt` leaves out negative members without saying so, and the root of 1 - 1.0001 comes back as about [0, 0.00024]. If that matters, look at `x.lower()` first.
 
 ## Scaling by a power of two
 `multiply` costs a step at each end, even by a power of two. `x.scale_by_power_of_two(k)` doesn't, it never fails, and 2^k needn't be a half float. The squares of 300 and 400 overflow, so this finds the length of (300, 400) by shrinking them first.
@@ -84,7 +84,7 @@ A loop of `add` costs a step for every term, so 1,024 ones come to [713.5, 1507]
 | `x.relu()` | `x` with each negative end made zero |
 | `x.error_bound(answer)` | The exact greatest distance from a `half.F16` to any member, as an F64. It's infinite unless the answer and both ends are finite |
 
-Lists may have any length, and only the final result can overflow. Lengths that don't match fail with `:mismatched_lengths`. An entry of `[Infinity, Infinity]` or `[-Infinity, -Infinity]` has already overflowed, so a sum, a dot product or an output that uses it is the whole line.
+Lists may have any length, and only the final result can overflow. Lengths that don't match fail with `:mismatched_lengths`. A sum, a dot product or an output that uses a lone infinity is the whole line.
 
 Here's a network of two layers, which is also in demo/network.stet.
 
@@ -120,9 +120,9 @@ These intervals hold the exact answer. **A device's own answer may lie outside t
 Each layer is as narrow as its own inputs allow. But the second doesn't know that its inputs came from the same numbers, so a whole network may be wider than it has to be.
 
 ## Speed
-An interval takes four bytes, and nothing in a calculation allocates but a layer's list of outputs. A loop over lists of intervals is vectorized. On one core with AVX2, bench/main.stet measured 1.5 to 4 ns an operation over a million intervals, and about 23 ns where each operation waits for the one before.
+An interval takes four bytes, and nothing in a calculation allocates but a layer's list of outputs. A loop over lists of intervals is vectorized. On one core with AVX2, bench/main.stet measured 1.7 to 4 ns an operation over a million intervals, and about 27 ns where each operation waits for the one before.
 
-On a layer of 4,096 rows by 4,096 inputs, bench/layer.stet measured about 0.2 s, where a loop of `multiply` and `add` along each row took 0.5 s. With infinite ends scattered through half of the entries, the layer took 0.4 s.
+On a layer of 4,096 rows by 4,096 inputs, bench/layer.stet measured about 0.2 s, where a loop of `multiply` and `add` along each row took 0.6 s. With infinite ends scattered through half of the entries, the layer took 0.4 s.
 
 ## What's proved, and what isn't
 A *member* is a real number in an interval. A *lone infinity*, `[Infinity, Infinity]` or its negative, has no members.
@@ -137,6 +137,7 @@ Making an interval:
 
 Calculating:
 - Whichever members you pick, the exact result is inside the interval that comes back, if there is a result. That holds for the six operations, scaling, ReLU, and sums, dot products and layers of any length.
+- If an operand of the six operations is a lone infinity, any result is the whole line. So it holds the exact result, whatever the number was before it overflowed.
 - Dividing by an interval that contains zero gives the whole line.
 - A square root fails exactly when the upper end is negative.
 - Scaling by 2^k gives the exact ends where they're half floats, and otherwise the next half float outward. So zero and infinite ends stay as they are, and scaling by 2^0 changes nothing.
@@ -156,7 +157,6 @@ Nothing in the package panics, and none of these rules depends on a check at run
 The claims are in outward.stet, layers.stet, terms.stet and steps.stet. They're written in the unrounded arithmetic of exact.stet, and proofs/ has their lemmas.
 
 **Where the proofs stop**
-- Give a lone infinity to one of the six operations, and the result may miss the true answer, even if it's wide. 70,000 overflows to `[Infinity, Infinity]` as a half float, and that times 0.001 is [65504, Infinity], which misses 70.
 - The proofs cover every member that's a fraction. Irrational members follow, since fractions come as close to them as you like, but that step isn't machine-checked.
 - Which texts are decimals, and what they mean, is defined by `written_number` in exact.stet. It splits a text as the code does, so the two could share a mistake. The tests check that with examples and a separate grammar.
 - `from_decimal` is proved for `Decimal(3)`. The function that does its work is proved for 0 to 18 places.
@@ -164,7 +164,7 @@ The claims are in outward.stet, layers.stet, terms.stet and steps.stet. They're 
 - The proofs are about the source, and take floats to follow IEEE 754.
 
 **Only tested**
-- That the six operations give away just one step at each end. Their proofs would allow any wider result, even the whole line. So they're compared with a plain version, on random intervals and on every pair of intervals whose ends are awkward, such as zero, subnormals and infinities. Square and square root are also tried on every half float.
+- That the six operations give away just one step at each end, lone infinities aside. Their proofs would allow any wider result, even the whole line. So they're compared with a plain version, on random intervals and on every pair of intervals whose ends are awkward, such as zero, subnormals and infinities. Square and square root are also tried on every half float.
 - That optimized code gives the same answers. test/vector_loops.sh builds a loop over lists for each operation, checks that it's vectorized, and compares it with the plain version on those awkward pairs and 200,000 random ones. It tries scaling on every half float, for each k from -45 to 45. slow/every_pair.stet checks that the exact result of the four binary operations is inside, on all four billion pairs of finite half floats. It takes over a minute of processor time, so run it by hand.
 - That an optimized layer gives the same answers. test/large_layer.sh compares one of 4,096 rows by 4,096 inputs, and 20,000 small ones, with a plain version.
 - Widths, midpoints, `contains` on an interval of more than one value, printing, and which `Problem` a refusal gives.

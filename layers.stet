@@ -197,7 +197,3 @@ inline fn Interval.units(self) -> (Int, Int) {
   proof ends_are_in_order(self)
   (tallies.units(@lower()), tallies.units(@upper()))
 }
-
-inline fn Interval.is_lone_infinity(self) -> Bool {
-  (@lower_bits == 0x7c00) | (@upper_bits == 0xfc00)
-}

@@ -228,7 +228,8 @@ pub fn Interval.midpoint(self) -> F64 {
 }
 
 // The operations are inline and only choose between values, so that a caller's loop over lists of
-// intervals is vectorized.
+// intervals is vectorized. Each gives the whole line if an operand is a lone infinity, since
+// nothing can tell what that number was before it overflowed.
 
 pub inline fn Interval.add(self, other: Interval) -> Interval {
   claim if @has_no_members() or other.has_no_members() { result == Interval.whole() }
@@ -240,7 +241,7 @@ pub inline fn Interval.add(self, other: Interval) -> Interval {
   (c, d) = other.ends()
   sum = round_outward(a + c, b + d)
   proof sums_are_inside(self, other, sum)
-  sum
+  whole_if(@is_lone_infinity() or other.is_lone_infinity(), sum)
 }
 
 pub inline fn Interval.subtract(self, other: Interval) -> Interval {
@@ -253,7 +254,7 @@ pub inline fn Interval.subtract(self, other: Interval) -> Interval {
   (c, d) = other.ends()
   difference = round_outward(a - d, b - c)
   proof differences_are_inside(self, other, difference)
-  difference
+  whole_if(@is_lone_infinity() or other.is_lone_infinity(), difference)
 }
 
 pub inline fn Interval.multiply(self, other: Interval) -> Interval {
@@ -269,7 +270,7 @@ pub inline fn Interval.multiply(self, other: Interval) -> Interval {
   greatest = greater(greater(ac, ad), greater(bc, bd))
   products = round_outward(least, greatest)
   proof products_are_inside(self, other, least, greatest, products)
-  products
+  whole_if(@is_lone_infinity() or other.is_lone_infinity(), products)
 }
 
 // An infinite end stands for real numbers without a bound, and zero times any of those is zero.
@@ -304,7 +305,7 @@ pub inline fn Interval.divide(self, divisor: Interval) -> Interval {
     quotients_are_inside(self, divisor, low, high, near, far, quotient)
   }
 
-  if divisor.contains(0.0) { Interval.whole() } else { quotient }
+  whole_if(@is_lone_infinity() or divisor.is_lone_infinity() or divisor.contains(0.0), quotient)
 }
 
 // Both factors are one number, so this can be narrower than `x.multiply(x)` if `x` straddles zero.
@@ -318,7 +319,7 @@ pub inline fn Interval.square(self) -> Interval {
   (nearest, furthest) = (greater(greater(a, -b), 0.0), greater(-a, b))
   squares = round_outward(nearest * nearest, furthest * furthest)
   proof squares_are_inside(self, nearest, furthest, squares)
-  squares
+  whole_if(@is_lone_infinity(), squares)
 }
 
 // Returns the roots of the members that aren't negative, and fails if there are none. Negative
@@ -339,7 +340,7 @@ pub inline fn Interval.sqrt(self) -> Interval fails Problem {
   proof roots_keep_order(greater(a, 0.0), b)
   roots = round_outward(greater(a, 0.0).sqrt(), b.sqrt())
   proof roots_are_inside(self, roots)
-  roots
+  whole_if(@is_lone_infinity(), roots)
 }
 
 // Whatever the numbers behind the operands were, even if they overflowed, no bounds miss the truth.
@@ -348,9 +349,15 @@ pub proof fn no_operation_misses_the_truth(xs: Interval, x: Fraction, ys: Interv
   claim xs.add(ys).has(x.plus(y))
   claim xs.subtract(ys).has(x.minus(y))
   claim xs.multiply(ys).has(x.times(y))
-  claim if y.numerator != 0 { xs.divide(ys).has(x.times(y.inverse())) }
+  claim if y.numerator != 0 and xs.divide(ys) returns quotients {
+    quotients.has(x.times(y.inverse()))
+  }
+
   claim xs.square().has(x.times(x))
   claim if x.numerator >= 0 and xs.sqrt() returns roots { roots.has_root_of(x) }
+
+  prove xs.has(x) or xs.has_no_members()
+  prove ys.has(y) or ys.has_no_members()
 }
 
 // Multiplies both ends by 2^k, and steps neither. An end that overflows, or that loses bits among
@@ -406,6 +413,14 @@ inline fn round_outward(lower: F32, upper: F32) -> Interval {
   }
 
   between(low, high)
+}
+
+inline fn whole_if(is_unknown: Bool, x: Interval) -> Interval {
+  if is_unknown { Interval.whole() } else { x }
+}
+
+inline fn Interval.is_lone_infinity(self) -> Bool {
+  (@lower_bits == 0x7c00) | (@upper_bits == 0xfc00)
 }
 
 // Unlike `min` and `max`, these take one instruction, and return `b` if `a` is a NaN.
