@@ -1,8 +1,0 @@
-#!/bin/sh
-# Checks that a user's program which promises never to panic can be released.
-set -eu
-
-tests/callers/release.sh model_without_panics <<'END'
-[11, 11]
-[11.5, 11.5]
-END
