@@ -128,7 +128,9 @@ inline fn Total.zero() -> Total {
   Total { least: Tally.zero(), greatest: Tally.zero(), is_open_below: false, is_open_above: false }
 }
 
-fn Total.plus_dot(self, xs: [Interval], ys: [Interval]) -> Total {
+// This is inline so that the compiler sees each total start near zero, and finds by itself that no
+// list can overflow a tally. A caller that says `must not panic` may not get that from the claims.
+inline fn Total.plus_dot(self, xs: [Interval], ys: [Interval]) -> Total {
   require xs.size == ys.size
   proved require @reach().is_within(1)
   claim result.reach() == @reach().plus(reach_of(pairs(xs, ys)))
