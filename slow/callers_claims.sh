@@ -1,0 +1,18 @@
+#!/bin/sh
+# Checks that a user's claims can rely on the package's. A user's release proves those again, without
+# proofs/found, and its searches don't go just as the package's own do.
+set -u
+
+status=0
+
+tests/callers/release.sh operation_claims <<'END' || status=1
+[5.99609375, 6.00390625]
+[1.4990234375, 1.5009765625]
+[8.9921875, 9.0078125]
+END
+
+echo '[3, 3]' | tests/callers/release.sh sum_claim || status=1
+echo '[11, 11]' | tests/callers/release.sh dot_claim || status=1
+echo '[11.5, 11.5]' | tests/callers/release.sh layer_claim || status=1
+
+exit $status
