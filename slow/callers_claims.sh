@@ -15,4 +15,6 @@ echo '[3, 3]' | tests/callers/release.sh sum_claim || status=1
 echo '[11, 11]' | tests/callers/release.sh dot_claim || status=1
 echo '[11.5, 11.5]' | tests/callers/release.sh layer_claim || status=1
 
+tests/callers/release.sh every_claim < /dev/null || status=1
+
 exit $status
