@@ -17,6 +17,7 @@ None.
 11. Where 2^k is a half float, scaling by it is never wider than multiplying by it.
 12. None of the six operations gives bounds for a value that has already overflowed. If an operand is a lone infinity, I get the whole line, even where the other is zero. Only the root of [-inf, -inf] fails instead.
 13. A program of mine that promises never to panic can call anything in the package, and be released.
+14. Whatever the README calls proved, a claim in my own program can rely on, in a new project with no proofs kept from earlier work.
 
 ## Other rules
 - A zero end is always the positive zero, and so is a step that lands on zero.

@@ -96,9 +96,7 @@ pub fn Interval.error_bound(self, answer: F16) -> F64 {
     }
   }
 
-  proof steps.to_f32_is_value(answer)
-  proof steps.to_f32_is_value(@lower())
-  proof steps.to_f32_is_value(@upper())
+  proof finiteness_agrees(answer, @lower(), @upper())
   if not (steps.is_finite(answer) and steps.is_finite(@lower()) and steps.is_finite(@upper())) {
     return F64.infinity()
   }
@@ -107,6 +105,7 @@ pub fn Interval.error_bound(self, answer: F16) -> F64 {
   at = tallies.units(answer)
   distance = max(at - lower, upper - at)
   proof an_end_is_furthest(self, at, distance)
+  prove 0 <= distance < 1 << 41 and bound_of(answer) == :finite(corners.as_member(at))
   F64(distance) / F64(1 << 24)
 }
 

@@ -296,15 +296,14 @@ pub inline fn Interval.divide(self, divisor: Interval) -> Interval {
   (low, high) = (lesser(a * sign, b * sign), greater(a * sign, b * sign))
   (near, far) = (lesser(c.abs(), d.abs()), greater(c.abs(), d.abs()))
 
+  proof quotients_keep_order(low, high, c)
+  proof quotients_keep_order(low, high, d)
+  prove not (low / near > high / near)
+
   // Dividing by `far` may be inf / inf. It goes first, so that its NaN is passed over.
   quotient = round_outward(lesser(low / far, low / near), greater(high / far, high / near))
-  proof if not divisor.contains(0.0) {
-    float_errors.signs_agree(divisor.low())
-    float_errors.signs_agree(divisor.high())
-    signs_are_exact(a, b, c, d)
-    quotients_are_inside(self, divisor, low, high, near, far, quotient)
-  }
-
+  proof a_zero_member_is_contained(divisor)
+  proof quotients_are_inside(self, divisor, low, high, near, far, quotient)
   whole_if(@is_lone_infinity() or divisor.is_lone_infinity() or divisor.contains(0.0), quotient)
 }
 
@@ -410,6 +409,11 @@ inline fn round_outward(lower: F32, upper: F32) -> Interval {
     steps.a_step_down_is_clear(least)
     steps.a_step_up_is_clear(greatest)
     steps.clear_ends_are_in_order(low, least, greatest, high)
+    steps.a_number_rounds_to_a_number(least)
+    steps.a_number_rounds_to_a_number(greatest)
+    prove if not lower.is_nan() { identical(least, lower) }
+    prove if not upper.is_nan() { identical(greatest, upper) }
+    prove low == steps.down(F16.from_f32(least)) and high == steps.up(F16.from_f32(greatest))
   }
 
   between(low, high)

@@ -25,6 +25,7 @@ pub inline fn up(x: F16) -> F16 {
   claim if x.bits() == 0x7bff { result.bits() == 0x7c00 }  // From 65,504 to infinity.
 
   // A step adds 1 to the rank.
+  prove if not is_nan(x) and x.bits() != 0x7c00 { rank(number_up(x)) == rank(x) + 1 } by bits
   proof adjacent_ranks_are_neighbours(x, number_up(x))
   proof value_orders_floats(number_up(x), x)
   if is_nan(x) { x } else { number_up(x) }
@@ -38,6 +39,7 @@ pub inline fn down(x: F16) -> F16 {
   claim if x.bits() == 0xfbff { result.bits() == 0xfc00 }  // From -65,504 to negative infinity.
 
   // A step takes 1 from the rank.
+  prove if not is_nan(x) and x.bits() != 0xfc00 { rank(x) == rank(number_down(x)) + 1 } by bits
   proof adjacent_ranks_are_neighbours(number_down(x), x)
   proof value_orders_floats(x, number_down(x))
   if is_nan(x) { x } else { number_down(x) }

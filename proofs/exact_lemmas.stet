@@ -56,6 +56,10 @@ proof fn fractions_scale_in_order(a: Fraction, b: Fraction, factor: Fraction) {
   require a.at_most(b)
   claim if factor.numerator >= 0 { a.times(factor).at_most(b.times(factor)) }
   claim if factor.numerator < 0 { b.times(factor).at_most(a.times(factor)) }
+
+  // Each comparison is the one of `a` with `b`, times the same number on both sides.
+  size = factor.abs().numerator * factor.denominator
+  mul_monotonic(a.numerator * b.denominator, b.numerator * a.denominator, size)
 }
 
 // If `x` is between `a` and `b`, then a limit on both of their products is a limit on its own.

@@ -15,6 +15,11 @@ proof fn roots_keep_order(a: F32, b: F32) {
   claim a.sqrt() <= b.sqrt()
 }
 
+proof fn quotients_keep_order(low: F32, high: F32, divisor: F32) {
+  require not (low > high)
+  claim not (low / divisor.abs() > high / divisor.abs())
+}
+
 // Whether the ends are outside these F32s, by a margin. A NaN asks for nothing.
 spec fn Interval.clears(self, lower: F32, upper: F32) -> Bool {
   (lower.is_nan() or steps.is_clear_below(@lower(), lower))
@@ -158,15 +163,44 @@ proof fn a_square_is_inside(a: End, x: Fraction, b: End, squares: Interval) {
   require squares.clears(a.number * a.number, b.number * b.number)
   claim squares.has(x.times(x))
 
-  float_errors.signs_agree(a)
-  float_errors.signs_agree(b)
-  float_errors.a_product_is_covered(a, a, squares.lower())
+  a_squared_end_is_covered(a, squares.lower())
   exact.squaring_keeps_order(a.bound, :finite(x))
   exact.order_is_transitive(bound_of(squares.lower()), a.bound.times(a.bound), :finite(x.times(x)))
+  prove bound_of(squares.lower()).at_most(:finite(x.times(x)))
 
-  float_errors.a_product_is_covered(b, b, squares.upper())
+  a_squared_end_is_covered(b, squares.upper())
   exact.squaring_keeps_order(:finite(x), b.bound)
   exact.order_is_transitive(:finite(x.times(x)), b.bound.times(b.bound), bound_of(squares.upper()))
+}
+
+proof fn a_squared_end_is_covered(a: End, end: F16) {
+  spec square = a.number * a.number
+  claim not square.is_nan() and float_errors.is_covered(square, a.bound.times(a.bound), end)
+
+  float_errors.signs_agree(a)
+  prove not square.is_nan()
+  prove identical(product_or_zero(a, a), square)
+  float_errors.a_product_is_covered(a, a, end)
+}
+
+proof fn a_zero_member_is_contained(ys: Interval) {
+  claim if ys.has(exact.whole_number(0)) { ys.contains(0.0) }
+
+  float_errors.signs_agree(ys.low())
+  float_errors.signs_agree(ys.high())
+  if not ys.contains(0.0) { a_divisor_has_one_sign(ys) }
+}
+
+proof fn a_divisor_has_one_sign(ys: Interval) {
+  require not ys.contains(0.0)
+  claim ys.low().number > 0.0 or ys.high().number < 0.0
+
+  widening_keeps_sign(ys.lower().to_f32())
+  widening_keeps_sign(ys.upper().to_f32())
+}
+
+proof fn widening_keeps_sign(x: F32) {
+  claim (F64(x) <= 0.0) == (x <= 0.0) and (F64(x) >= 0.0) == (x >= 0.0)
 }
 
 proof fn signs_are_exact(a: F32, b: F32, c: F32, d: F32) {
@@ -190,6 +224,33 @@ proof fn a_sign_is_exact(x: F32, sign: F32) {
 }
 
 proof fn quotients_are_inside(
+  xs: Interval,
+  ys: Interval,
+  low: F32,
+  high: F32,
+  near: F32,
+  far: F32,
+  quotients: Interval,
+) {
+  (a, b) = (xs.lower().to_f32(), xs.upper().to_f32())
+  (c, d) = (ys.lower().to_f32(), ys.upper().to_f32())
+  sign = F32(1).copysign(c)
+
+  require identical(low, lesser(a * sign, b * sign)), identical(high, greater(a * sign, b * sign))
+  require identical(near, lesser(c.abs(), d.abs())), identical(far, greater(c.abs(), d.abs()))
+  require quotients.clears(lesser(low / far, low / near), greater(high / far, high / near))
+
+  claim ys.contains(0.0) or every x: Fraction, y: Fraction {
+    if xs.has(x) and ys.has(y) and y.numerator != 0 { quotients.has(x.times(y.inverse())) }
+  }
+
+  if ys.contains(0.0) { return }
+  a_divisor_has_one_sign(ys)
+  signs_are_exact(a, b, c, d)
+  one_signed_quotients_are_inside(xs, ys, low, high, near, far, quotients)
+}
+
+proof fn one_signed_quotients_are_inside(
   xs: Interval,
   ys: Interval,
   low: F32,

@@ -46,6 +46,13 @@ internal proof fn a_step_up_is_clear(x: F32) {
   rounding_keeps_order(high.to_f32() - margin(high.to_f32()), x)
 }
 
+internal proof fn a_number_rounds_to_a_number(x: F32) {
+  require not x.is_nan()
+  claim not is_nan(F16.from_f32(x))
+
+  rounding_keeps_order(x, x)
+}
+
 internal proof fn further_is_clear_too(end: F16, x: F32, y: F32) {
   require x <= y
   claim if is_clear_below(end, x) { is_clear_below(end, y) }
@@ -70,14 +77,19 @@ internal proof fn rounding_passes_no_half(x: F64, half: F16) {
   claim if number >= x { value(half) >= value(rounded) }
 
   to_f32_is_value(half)
-  rounding_keeps_order(F32(x), F32(x))
+  narrowing_keeps_order(x, x)
+  if not x.is_nan() { a_number_rounds_to_a_number(F32(x)) }
   a_half_rounds_to_itself(half)
-  prove if number <= x { F32(number) <= F32(x) }
-  prove if number >= x { F32(number) >= F32(x) }
+  narrowing_keeps_order(number, x)
+  narrowing_keeps_order(x, number)
   rounding_keeps_order(F32(number), F32(x))
   rounding_keeps_order(F32(x), F32(number))
   rank_orders_values(half, rounded)
   rank_orders_values(rounded, half)
+}
+
+proof fn narrowing_keeps_order(x: F64, y: F64) {
+  claim if x <= y { F32(x) <= F32(y) }
 }
 
 // This says `half_bits`, since the prover can't work out `from_f32` when it tries each value.

@@ -18,8 +18,23 @@ proof fn a_scaled_end_compares_alike(end: F16, k: Int, half: F16) {
   steps.scaling_rounds_outward(end, k, half)
   steps.value_orders_floats(low, half)
   steps.value_orders_floats(half, high)
-  prove (steps.excess(half, end, k) <= 0) == bound_of(half).at_most(bound_of(end).scaled(k))
-  prove (steps.excess(half, end, k) >= 0) == bound_of(end).scaled(k).at_most(bound_of(half))
+  an_excess_compares_bounds(half, end, k)
+}
+
+proof fn an_excess_compares_bounds(half: F16, end: F16, k: Int) {
+  require not steps.is_nan(half), not steps.is_nan(end)
+  claim (steps.excess(half, end, k) <= 0) == bound_of(half).at_most(bound_of(end).scaled(k))
+  claim (steps.excess(half, end, k) >= 0) == bound_of(end).scaled(k).at_most(bound_of(half))
+
+  if steps.is_finite(half) and steps.is_finite(end) {
+    scaled_units_compare_alike(steps.value(half), steps.value(end), exact.power_of_two(k))
+  }
+}
+
+proof fn scaled_units_compare_alike(m: Int, n: Int, factor: Fraction) {
+  (x, y) = (corners.as_member(m), corners.as_member(n).times(factor))
+  claim x.at_most(y) == (m * factor.denominator <= n * factor.numerator)
+  claim y.at_most(x) == (m * factor.denominator >= n * factor.numerator)
 }
 
 proof fn scaling_keeps_bounds_in_order(a: Bound, b: Bound, k: Int) {

@@ -119,10 +119,23 @@ internal proof fn a_zero_shift_changes_nothing(x: F16) {
   scaling_rounds_outward(x, 0, x)
   low = scaled_down(x, 0)
   scaling_rounds_outward(x, 0, low)
-  rank_orders_values(x, low)
-  rank_orders_values(low, x)
+  an_unshifted_excess_orders_values(low, x)
+  equal_values_have_equal_bits(low, x)
   high = scaled_up(x, 0)
   scaling_rounds_outward(x, 0, high)
-  rank_orders_values(x, high)
-  rank_orders_values(high, x)
+  an_unshifted_excess_orders_values(high, x)
+  equal_values_have_equal_bits(high, x)
+}
+
+proof fn an_unshifted_excess_orders_values(half: F16, x: F16) {
+  claim (excess(half, x, 0) <= 0) == (value(half) <= value(x))
+  claim (excess(half, x, 0) >= 0) == (value(half) >= value(x))
+
+  rank_orders_values(half, x)
+  rank_orders_values(x, half)
+}
+
+proof fn equal_values_have_equal_bits(a: F16, b: F16) {
+  require a.bits() != sign_bit, b.bits() != sign_bit, value(a) == value(b)
+  claim a == b by bits
 }

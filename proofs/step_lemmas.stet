@@ -25,6 +25,12 @@ proof fn block_agrees(block: Int) {
   claim every at in 0..4096 { to_f32_agrees(F16.from_bits(u16(block * 4096 + at))) }
 }
 
+internal proof fn finiteness_agrees(x: F16) {
+  claim is_finite(x) == x.to_f32().is_finite()
+
+  to_f32_is_value(x)
+}
+
 internal proof fn value_orders_floats(a: F16, b: F16) {
   claim is_nan(a) == a.to_f32().is_nan() and is_nan(b) == b.to_f32().is_nan()
   claim if not is_nan(a) and not is_nan(b) { (value(a) < value(b)) == (a.to_f32() < b.to_f32()) }
