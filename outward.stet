@@ -298,7 +298,6 @@ pub inline fn Interval.divide(self, divisor: Interval) -> Interval {
 
   proof quotients_keep_order(low, high, c)
   proof quotients_keep_order(low, high, d)
-  prove not (low / near > high / near)
 
   // Dividing by `far` may be inf / inf. It goes first, so that its NaN is passed over.
   quotient = round_outward(lesser(low / far, low / near), greater(high / far, high / near))
@@ -354,9 +353,6 @@ pub proof fn no_operation_misses_the_truth(xs: Interval, x: Fraction, ys: Interv
 
   claim xs.square().has(x.times(x))
   claim if x.numerator >= 0 and xs.sqrt() returns roots { roots.has_root_of(x) }
-
-  prove xs.has(x) or xs.has_no_members()
-  prove ys.has(y) or ys.has_no_members()
 }
 
 // Multiplies both ends by 2^k, and steps neither. An end that overflows, or that loses bits among
@@ -409,6 +405,10 @@ inline fn round_outward(lower: F32, upper: F32) -> Interval {
     steps.a_step_down_is_clear(least)
     steps.a_step_up_is_clear(greatest)
     steps.clear_ends_are_in_order(low, least, greatest, high)
+  }
+
+  // Neither end is a NaN, so these are ordinary steps. Without this, the search is very long.
+  proof {
     steps.a_number_rounds_to_a_number(least)
     steps.a_number_rounds_to_a_number(greatest)
     prove if not lower.is_nan() { identical(least, lower) }

@@ -57,8 +57,10 @@ proof fn fractions_scale_in_order(a: Fraction, b: Fraction, factor: Fraction) {
   claim if factor.numerator >= 0 { a.times(factor).at_most(b.times(factor)) }
   claim if factor.numerator < 0 { b.times(factor).at_most(a.times(factor)) }
 
-  // Each comparison is the one of `a` with `b`, times the same number on both sides.
   size = factor.abs().numerator * factor.denominator
+
+  // Each comparison is the one of `a` with `b`, times `size` on both sides. A user's release can't
+  // find that by itself.
   mul_monotonic(a.numerator * b.denominator, b.numerator * a.denominator, size)
 }
 

@@ -126,20 +126,20 @@ proof fn product_error(x: F32, m: Int, y: F32, n: Int, end: F32, units: Int) {
 proof fn below_a_product(x: F32, m: Int, y: F32, n: Int, end: F32, units: Int) {
   require is_scaled(x, m), is_scaled(y, n), is_scaled(end, units), end + margin(end) < x * y
   claim units * one <= m * n by {
-    // With every sign known, the search is short.
+    // With every sign known, the search is short enough for a user's release.
     cases x >= 0.0
-    cases y >= 0.0
-    cases end >= 0.0
+    cases y >= 0.0    // The other factor.
+    cases end >= 0.0  // The product, roughly.
   }
 }
 
 proof fn above_a_product(x: F32, m: Int, y: F32, n: Int, end: F32, units: Int) {
   require is_scaled(x, m), is_scaled(y, n), is_scaled(end, units), end - margin(end) > x * y
   claim units * one >= m * n by {
-    // With every sign known, the search is short.
+    // With every sign known, the search is short enough for a user's release.
     cases x >= 0.0
-    cases y >= 0.0
-    cases end >= 0.0
+    cases y >= 0.0    // The other factor.
+    cases end >= 0.0  // The product, roughly.
   }
 }
 

@@ -164,12 +164,13 @@ proof fn a_square_is_inside(a: End, x: Fraction, b: End, squares: Interval) {
   claim squares.has(x.times(x))
 
   a_squared_end_is_covered(a, squares.lower())
-  exact.squaring_keeps_order(a.bound, :finite(x))
+  exact.squaring_keeps_order(a.bound, :finite(x))  // a * a <= x * x
   exact.order_is_transitive(bound_of(squares.lower()), a.bound.times(a.bound), :finite(x.times(x)))
-  prove bound_of(squares.lower()).at_most(:finite(x.times(x)))
 
   a_squared_end_is_covered(b, squares.upper())
   exact.squaring_keeps_order(:finite(x), b.bound)
+
+  // x * x <= b * b, which is at most the upper end.
   exact.order_is_transitive(:finite(x.times(x)), b.bound.times(b.bound), bound_of(squares.upper()))
 }
 
@@ -177,9 +178,8 @@ proof fn a_squared_end_is_covered(a: End, end: F16) {
   spec square = a.number * a.number
   claim not square.is_nan() and float_errors.is_covered(square, a.bound.times(a.bound), end)
 
-  float_errors.signs_agree(a)
-  prove not square.is_nan()
-  prove identical(product_or_zero(a, a), square)
+  float_errors.signs_agree(a)                     // An end isn't a NaN.
+  prove identical(product_or_zero(a, a), square)  // Nor is it both zero and infinite.
   float_errors.a_product_is_covered(a, a, end)
 }
 
@@ -188,19 +188,11 @@ proof fn a_zero_member_is_contained(ys: Interval) {
 
   float_errors.signs_agree(ys.low())
   float_errors.signs_agree(ys.high())
-  if not ys.contains(0.0) { a_divisor_has_one_sign(ys) }
 }
 
 proof fn a_divisor_has_one_sign(ys: Interval) {
   require not ys.contains(0.0)
   claim ys.low().number > 0.0 or ys.high().number < 0.0
-
-  widening_keeps_sign(ys.lower().to_f32())
-  widening_keeps_sign(ys.upper().to_f32())
-}
-
-proof fn widening_keeps_sign(x: F32) {
-  claim (F64(x) <= 0.0) == (x <= 0.0) and (F64(x) >= 0.0) == (x >= 0.0)
 }
 
 proof fn signs_are_exact(a: F32, b: F32, c: F32, d: F32) {

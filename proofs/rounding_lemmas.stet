@@ -50,7 +50,7 @@ internal proof fn a_number_rounds_to_a_number(x: F32) {
   require not x.is_nan()
   claim not is_nan(F16.from_f32(x))
 
-  rounding_keeps_order(x, x)
+  rounding_keeps_order(x, x)  // This puts its rank between those of the infinities.
 }
 
 internal proof fn further_is_clear_too(end: F16, x: F32, y: F32) {
@@ -77,7 +77,7 @@ internal proof fn rounding_passes_no_half(x: F64, half: F16) {
   claim if number >= x { value(half) >= value(rounded) }
 
   to_f32_is_value(half)
-  narrowing_keeps_order(x, x)
+  narrowing_keeps_order(x, x)  // Only a NaN isn't at most itself.
   if not x.is_nan() { a_number_rounds_to_a_number(F32(x)) }
   a_half_rounds_to_itself(half)
   narrowing_keeps_order(number, x)

@@ -132,7 +132,7 @@ proof fn an_unshifted_excess_orders_values(half: F16, x: F16) {
   claim (excess(half, x, 0) >= 0) == (value(half) >= value(x))
 
   rank_orders_values(half, x)
-  rank_orders_values(x, half)
+  rank_orders_values(x, half)  // The other way around.
 }
 
 proof fn equal_values_have_equal_bits(a: F16, b: F16) {

@@ -474,7 +474,4 @@ proof fn no_member_is_further(a: Int, member: Fraction, b: Int, answer: Int, dis
   require corners.as_member(a).at_most(member), member.at_most(corners.as_member(b))
   require answer - a <= distance, b - answer <= distance
   claim member.minus(corners.as_member(answer)).abs().at_most(corners.as_member(distance))
-
-  mul_monotonic(answer - a, distance, member.denominator)
-  mul_monotonic(b - answer, distance, member.denominator)
 }

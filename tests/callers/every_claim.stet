@@ -28,7 +28,7 @@ fn point(x: F16) -> Interval {
     every y: F64 { result.contains(y) == (y == F64(x.to_f32())) }
   }
 
-  proof steps.to_f32_is_value(x)
+  proof steps.to_f32_is_value(x)  // The package tells a NaN by its bits.
   Interval.point(x)
 }
 
@@ -130,7 +130,7 @@ pub proof fn an_overflowed_factor_is_safe(a: Interval, x: Fraction, b: Interval,
   require a.may_stand_for(x), b.may_stand_for(y)
   claim a.multiply(b).has(x.times(y))
 
-  outward.no_operation_misses_the_truth(a, x, b, y)
+  outward.no_operation_misses_the_truth(a, x, b, y)  // A lemma is only known where it's cited.
 }
 
 fn scale(a: Interval, k: Int) -> Interval {
