@@ -1,7 +1,8 @@
 # Notes
 
 ## Open questions about the spec
-None.
+- Should `hull` give the whole line for a lone infinity too? Scaling keeps [inf, inf], so 70,000 overflowed and scaled by 2^-10 stands for about 68. Its hull with [100, 200] is [100, inf], which misses that. The ticket on overflowed inputs keeps scaling and `hull` as they are.
+- Does rule 14 cover a `proof fn` about an operation that the program never calls? Stet refuses one wherever a package builds a type that has claims in a function with a `proved require`, as `between` does. I took the rule to be about the code that a program calls, which is what Stet's releases prove.
 
 ## Rules that must always hold
 1. Whichever members of the inputs I pick, the exact real result is inside the interval that I get back. That goes for the six operations, and for a sum, a dot product, a layer, a ReLU and scaling by a power of two.
@@ -28,7 +29,7 @@ None.
 - An interval with equal ends has a width of 0, even if they're infinite.
 - Squares and roots step both ends, even past zero, so the square of [0, 1] starts at -2^-24, and so does its root.
 - A root leaves out negative members, and fails if every member is negative.
-- An infinity can be made into a point, [inf, inf] or [-inf, -inf], which is a *lone infinity*. An interval with just one infinite end, such as [65504, inf], isn't one. `hull` treats its ends like any others, so its hull with [1, 2] is [1, inf].
+- An infinity can be made into a point, [inf, inf] or [-inf, -inf], which is a *lone infinity*. An interval with just one infinite end, such as [65504, inf], isn't one. The hull of [inf, inf] and [1, 2] is [1, inf].
 - The midpoint of an unbounded interval is its infinite end, or 0 for the whole line.
 
 ### Sums, dot products and each output of a layer

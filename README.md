@@ -154,7 +154,7 @@ Stepping a half float:
 
 Nothing in the package panics, and none of these rules depends on a check at run time.
 
-The claims are in outward.stet, layers.stet, terms.stet and steps.stet. They're written in the unrounded arithmetic of exact.stet, and proofs/ has their lemmas. Your own claims can rely on them, and tests/callers/every_claim.stet shows how to state each. Your release proves the ones that it needs again, which takes about a minute the first time.
+The claims are in outward.stet, layers.stet, terms.stet and steps.stet. They're written in the unrounded arithmetic of exact.stet, and proofs/ has their lemmas. Your own claims can rely on them, and tests/callers/every_claim.stet shows how to state each. Your release proves the ones that it needs again, which takes about a minute the first time. Put a claim on a function of yours that makes the call. A `proof fn` about an operation that none of your functions calls is refused, because it "assumes a claim that isn't confirmed".
 
 **Where the proofs stop**
 - The proofs cover every member that's a fraction. Irrational members follow, since fractions come as close to them as you like, but that step isn't machine-checked.
