@@ -50,7 +50,7 @@ To step a half float yourself, `import local/outward/steps`, and call `steps.up(
 
 An interval doesn't know where it came from, so `x.subtract(x)` is about twice as wide as `x`. A formula that uses a value several times may get a wider interval than its real error.
 
-**An input that has already overflowed gives the whole line.** `point` and `from_float` turn an infinity into a *lone infinity*, `[Infinity, Infinity]` or `[-Infinity, -Infinity]`. Nothing can tell what that number was, so if any operand of the six operations is one, the result is the whole line, even where the other operand is zero. The one exception is the root of `[-Infinity, -Infinity]`, which fails. Scaling, ReLU and `hull` treat its ends like any other infinite end. An interval with just one infinite end, such as the `[65504, Infinity]` that `parse("70000")` gives, isn't a lone infinity, and keeps its other bound.
+**An input that has already overflowed gives the whole line.** `point` and `from_float` turn an infinity into a *lone infinity*, `[Infinity, Infinity]` or `[-Infinity, -Infinity]`. Nothing can tell what that number was, so if any operand of the six operations is one, the result is the whole line, even where the other operand is zero. The one exception is the root of `[-Infinity, -Infinity]`, which fails. Scaling, ReLU and `hull` treat its ends like any other infinite end. So a hull can miss the overflowed number: 70,000 that has overflowed and is scaled by 2^-10 stands for about 68, but its hull with [100, 200] is [100, Infinity]. An interval with just one infinite end, such as the `[65504, Infinity]` that `parse("70000")` gives, isn't a lone infinity, and keeps its other bound.
 
 **A root may not exist,** so a narrow result can mislead you. `sqrt` leaves out negative members without saying so, and the root of 1 - 1.0001 comes back as about [0, 0.00024]. If that matters, look at `x.lower()` first.
 
