@@ -168,5 +168,5 @@ The claims are in outward.stet, layers.stet, terms.stet and steps.stet. They're 
 - That optimized code gives the same answers. test/vector_loops.sh builds a loop over lists for each operation, checks that it's vectorized, and compares it with the plain version on those awkward pairs and 200,000 random ones. It tries scaling on every half float, for each k from -45 to 45. slow/every_pair.stet checks that the exact result of the four binary operations is inside, on all four billion pairs of finite half floats. It takes over a minute of processor time, so run it by hand.
 - That an optimized layer gives the same answers. test/large_layer.sh compares one of 4,096 rows by 4,096 inputs, and 20,000 small ones, with a plain version.
 - That a program of yours which says `must not panic` can call anything in the package, and be released. slow/never_panics.sh releases two from new projects. It takes minutes, so run it by hand. test/guards.sh checks that no guard is left for such a release to refuse.
-- That your claims can rely on the package's. slow/callers_claims.sh releases five programs that do, from new projects. It takes minutes, so run it by hand after changing or pruning a proof. A user's release doesn't get proofs/found, so a proof that starts to need a file there should get another step.
+- That your claims can rely on the package's. slow/callers_claims.sh releases six programs that do, from new projects. It takes minutes, so run it by hand after changing or pruning a proof. A user's release doesn't get proofs/found, so a proof that starts to need a file there should get another step.
 - Widths, midpoints, `contains` on an interval of more than one value, printing, and which `Problem` a refusal gives.

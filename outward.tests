@@ -45,6 +45,8 @@ test "a float gets the half floats on each side of it, unless it is one" {
 }
 
 expect Interval.from_float(F32(0.1)) == span(0.0999755859375, 0.10003662109375)
+expect Interval.from_float(1e300) == span(65_504.0, inf)
+expect Interval.from_float(-1e-300) == span(-tiny, 0.0)
 expect Interval.from_float(inf) == span(inf, inf)
 expect Interval.from_float(F64.nan()) fails :not_a_number
 
@@ -100,6 +102,10 @@ fn count_tinies(x: F64) -> Int { (x / tiny).to_int() else panic("it's a finite h
 expect "{span(-100.0, 0.0)}" == "[-100, 0]"
 expect "{span(tiny, 1.5)}" == "[0.000000059604644775390625, 1.5]"
 expect "{Interval.whole()}" == "[-Infinity, Infinity]"
+expect "{span(inf, inf)}" == "[Infinity, Infinity]"
+expect "{Interval.parse("-70000")}" == "[-Infinity, -65504]"
+expect "{Interval.parse("-0")}" == "[0, 0]"
+expect "{Interval.parse("-0.1")}" == "[-0.10003662109375, -0.0999755859375]"
 
 test "every half float prints exactly, with no zero left over" {
   for bits in 0..=0xffff {
@@ -110,4 +116,21 @@ test "every half float prints exactly, with no zero left over" {
     expect Interval.parse(digits) == Interval.point(x)
     expect not digits.has('.') or not (digits.ends_with("0") or digits.ends_with("."))
   }
+}
+
+fn refusal(call: fn() -> Interval fails Problem) -> Text {
+  _ = call() catch problem { return "{problem}" }
+  panic("the call should have failed")
+}
+
+test "each failure says what was wrong" {
+  (nan, positive, negative) = (F16.from_f64(F64.nan()), F16.from_f64(inf), F16.from_f64(-inf))
+  expect refusal(() => Interval.point(nan)) == "an interval can't be made from a NaN"
+  expect refusal(() => Interval.parse("x"))
+    == "the text isn't a decimal number, such as -1.25 or 3e-4"
+  expect refusal(() => Interval.new(positive, negative)) == "the lower end is above the upper end"
+  expect refusal(() => Interval.parse("-1").sqrt())
+    == "every member of the interval is negative, so none has a square root"
+  expect refusal(() => Interval.dot([Interval.parse("1")], []))
+    == "the lists don't have matching lengths"
 }

@@ -11,6 +11,7 @@ tests/callers/release.sh operation_claims <<'END' || status=1
 [8.9921875, 9.0078125]
 END
 
+echo '[6.9921875, 7.0078125]' | tests/callers/release.sh formula_claim || status=1
 echo '[3, 3]' | tests/callers/release.sh sum_claim || status=1
 echo '[11, 11]' | tests/callers/release.sh dot_claim || status=1
 echo '[11.5, 11.5]' | tests/callers/release.sh layer_claim || status=1

@@ -45,6 +45,15 @@ expect span(inf, inf).subtract(span(inf, inf)) == Interval.whole()
 expect span(inf, inf).add(span(-inf, -inf)) == Interval.whole()
 expect span(inf, inf).divide(span(inf, inf)) == Interval.whole()
 
+test "a low-pass filter is still narrow after 1,000 steps" {
+  reading = Interval.parse("2.49").hull(Interval.parse("2.51"))
+  (decay, gain) = (Interval.parse("0.9"), Interval.parse("0.1"))
+  var level = Interval.parse("0")
+  for _ in 0..1000 { level = level.multiply(decay).add(reading.multiply(gain)) }
+  expect level == span(2.4296875, 2.560546875)
+  expect level.width() == 0.130859375 and level.midpoint() == 2.4951171875
+}
+
 test "every pair of intervals with awkward ends" {
   intervals = awkward_intervals()
   for x in intervals {

@@ -36,6 +36,25 @@ test "an interval with one infinite end keeps its other bound" {
 
 expect Interval.parse("0").multiply(Interval.whole()) == span(-tiny, tiny)
 
-expect exactly(inf).relu() == exactly(inf)
-expect exactly(-inf).relu() == exactly(0.0)
-expect exactly(inf).hull(span(1.0, 2.0)) == span(1.0, inf)
+test "a float that's too large keeps a bound, unless it's already infinite" {
+  half = Interval.parse("0.5")
+  expect Interval.from_float(1e300).multiply(half) == span(32_736.0, inf)
+  expect Interval.from_float(inf).multiply(half) == Interval.whole()
+}
+
+test "ReLU treats a lone infinity's ends like any others" {
+  expect exactly(inf).relu() == exactly(inf)
+  expect exactly(-inf).relu() == exactly(0.0)
+  expect exactly(inf).relu().add(Interval.parse("1")) == Interval.whole()
+  expect exactly(-inf).relu().add(Interval.parse("1")) == span(0.99951171875, 1.0009765625)
+}
+
+test "a hull treats a lone infinity's ends like any others" {
+  expect exactly(inf).hull(exactly(-inf)) == Interval.whole()
+  expect exactly(inf).hull(exactly(inf)) == exactly(inf)
+  expect exactly(inf).hull(span(1.0, 2.0)) == span(1.0, inf)
+  expect exactly(-inf).hull(span(1.0, 2.0)) == span(-inf, 2.0)
+
+  // If the number was 70,000, it's now about 68, which this misses. The README warns of that.
+  expect exactly(inf).scale_by_power_of_two(-10).hull(span(100.0, 200.0)) == span(100.0, inf)
+}

@@ -38,6 +38,19 @@ test "the length of (300, 400)" {
   expect root.scale_by_power_of_two(9) == span(499.5, 500.5)
 }
 
+test "the length of (300, 400), by a dot product" {
+  vector = [Interval.parse("300"), Interval.parse("400")]
+  expect Interval.dot(vector, vector) == span(65_504.0, inf)
+
+  small = vector.map(x => x.scale_by_power_of_two(-9))
+  squared_length = Interval.dot(small, small)
+  expect squared_length == span(0.95361328125, 0.9541015625)
+
+  length = squared_length.sqrt().scale_by_power_of_two(9)
+  expect length == span(499.75, 500.25)
+  expect length.error_bound(F16.from_f64(500.0)) == 0.25
+}
+
 // An end that overflows, or that loses bits among the subnormals, is rounded outward.
 expect exactly(32_752.0).scale_by_power_of_two(1) == exactly(65_504.0)
 expect exactly(60_000.0).scale_by_power_of_two(1) == span(65_504.0, inf)
