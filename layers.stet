@@ -109,13 +109,6 @@ pub fn Interval.error_bound(self, answer: F16) -> F64 {
   F64(distance) / F64(1 << 24)
 }
 
-// Whether no member is more than `distance` from `x`, and some member is that far.
-pub spec fn Interval.has_greatest_distance(self, x: Fraction, distance: Fraction) -> Bool {
-  (every member: Fraction {
-    if @has(member) { member.minus(x).abs().at_most(distance) }
-  }) and any member: Fraction { @has(member) and distance.at_most(member.minus(x).abs()) }
-}
-
 inline fn one() -> Interval { Interval { lower_bits: 0x3c00, upper_bits: 0x3c00 } }
 
 // The least and the greatest that a sum of products can be. A side that's open has no bound, and

@@ -12,6 +12,7 @@ import ./proofs/float_errors { End, end_of, greater_end, is_between, lesser_end,
 import ./steps
 import ./tallies { Tally, as_fraction, infinite_units }
 
+part claim_words
 part layers
 part terms
 part proofs/making_lemmas
@@ -39,54 +40,6 @@ pub proof fn equal_ends_make_equal_intervals(x: Interval, y: Interval) {
 
   steps.equal_floats_have_equal_bits(x.lower(), y.lower())
   steps.equal_floats_have_equal_bits(x.upper(), y.upper())
-}
-
-// Whether `x` is a member. It's `contains` for a number that needn't fit in a float.
-pub spec fn Interval.has(self, x: Fraction) -> Bool {
-  bound_of(@lower()).at_most(:finite(x)) and Bound.finite(x).at_most(bound_of(@upper()))
-}
-
-// Whether the number behind this interval could be `x`. Once a number has overflowed to a point at
-// infinity, nothing can tell what it was.
-pub spec fn Interval.may_stand_for(self, x: Fraction) -> Bool {
-  @has(x) or (@lower() == @upper() and bound_of(@lower()) is not :finite(_))
-}
-
-pub spec fn Interval.has_root_of(self, x: Fraction) -> Bool {
-  bound_of(@lower()).at_most_root_of(x) and bound_of(@upper()).at_least_root_of(x)
-}
-
-// Whether it contains `x`, and no half float is between `x` and either end.
-pub spec fn Interval.is_narrowest_around(self, x: F64) -> Bool {
-  @contains(x) and every bits: u16 {
-    half = F32.from_half_bits(bits)
-    not (@lower().to_f32() < half and F64(half) <= x)
-      and not (x <= F64(half) and half < @upper().to_f32())
-  }
-}
-
-// The same, for a number that needn't fit in a float.
-pub spec fn Interval.is_narrowest_with(self, x: Fraction) -> Bool {
-  @has(x) and every bits: u16 {
-    (half, bound) = (F32.from_half_bits(bits), bound_of(F16.from_bits(bits)))
-    not (@lower().to_f32() < half and bound.at_most(:finite(x)))
-      and not (Bound.finite(x).at_most(bound) and half < @upper().to_f32())
-  }
-}
-
-// Whether its lower end is the greatest half float that's at most `low`, and its upper end is the
-// least that's at least `high`.
-pub spec fn Interval.is_narrowest_over(self, low: Bound, high: Bound) -> Bool {
-  every bits: u16 {
-    (half, bound) = (F32.from_half_bits(bits), bound_of(F16.from_bits(bits)))
-    half.is_nan()
-      or ((half <= @lower().to_f32()) == bound.at_most(low)
-        and (@upper().to_f32() <= half) == high.at_most(bound))
-  }
-}
-
-pub spec fn Interval.has_ends(self, lower: F32, upper: F32) -> Bool {
-  @lower().to_f32() == lower and @upper().to_f32() == upper
 }
 
 pub type Problem = not_a_number | not_a_decimal | reversed_ends | no_real_root | mismatched_lengths

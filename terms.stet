@@ -18,11 +18,6 @@ pub spec fn Term.has_overflowed(self) -> Bool {
   }
 }
 
-// Whether it's a lone infinity.
-pub spec fn Interval.has_no_members(self) -> Bool {
-  bound_of(@lower()) is :infinity or bound_of(@upper()) is :minus_infinity
-}
-
 // A member for each factor of a term. One that stands alone only uses the first.
 pub spec data Pick { first: Fraction, second: Fraction }
 
