@@ -63,52 +63,6 @@ fn layer_output(row: [Interval], bias: Interval, inputs: [Interval]) -> Interval
   output
 }
 
-// Makes each negative end zero. That's exact, so nothing is stepped.
-pub inline fn Interval.relu(self) -> Interval {
-  claim result.has_ends(max(@lower().to_f32(), 0.0), max(@upper().to_f32(), 0.0))
-  claim every x: Fraction {
-    if @has(x) {
-      result.has(if x.numerator < 0 { exact.whole_number(0) } else { x })
-    }
-  }
-
-  proof ends_are_in_order(self)
-  proof steps.value_orders_floats(@lower(), F16.from_bits(0))
-  proof steps.value_orders_floats(@upper(), F16.from_bits(0))
-  between(rectified(@lower()), rectified(@upper()))
-}
-
-inline fn rectified(x: F16) -> F16 {
-  if x.bits() >= negative_zero { F16.from_bits(0) } else { x }
-}
-
-// Returns the exact greatest distance from a device's answer to any member. It's infinite unless
-// the answer and both ends are finite.
-pub fn Interval.error_bound(self, answer: F16) -> F64 {
-  claim result.is_finite() == [answer, @lower(), @upper()].all(x => x.to_f32().is_finite())
-  claim if not result.is_finite() { result == F64.infinity() }
-
-  // Neither side of the equation is rounded, since an F64 holds 53 bits.
-  claim if result.is_finite() and bound_of(answer) is :finite(x) {
-    any units in 0..1 << 41 {
-      result == F64(units) / 16_777_216.0
-        and @has_greatest_distance(x, Fraction { numerator: units, denominator: 1 << 24 })
-    }
-  }
-
-  proof finiteness_agrees(answer, @lower(), @upper())
-  if not (steps.is_finite(answer) and steps.is_finite(@lower()) and steps.is_finite(@upper())) {
-    return F64.infinity()
-  }
-
-  (lower, upper) = @units()
-  at = tallies.units(answer)
-  distance = max(at - lower, upper - at)
-  proof an_end_is_furthest(self, at, distance)
-  prove 0 <= distance < 1 << 41 and bound_of(answer) == :finite(corners.as_member(at))
-  F64(distance) / F64(1 << 24)
-}
-
 inline fn one() -> Interval { Interval { lower_bits: 0x3c00, upper_bits: 0x3c00 } }
 
 // The least and the greatest that a sum of products can be. A side that's open has no bound, and
@@ -182,12 +136,4 @@ fn Total.rounded(self) -> Interval {
   above = if @is_open_above { whole } else { around_proxy(@greatest.proxy()) }
   proof outer_ends_are_a_rounding(below, above, @reach())
   between(below.lower(), above.upper())
-}
-
-inline fn Interval.units(self) -> (Int, Int) {
-  claim result.0 == steps.value(@lower()) and result.1 == steps.value(@upper())
-  claim -infinite_units <= result.0 <= result.1 <= infinite_units
-
-  proof ends_are_in_order(self)
-  (tallies.units(@lower()), tallies.units(@upper()))
 }

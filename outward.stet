@@ -15,16 +15,18 @@ import ./steps
 import ./tallies { Tally, as_fraction, infinite_units }
 
 // What an interval can do.
-part making, reading, arithmetic, scaling, layers
+part making, reading, arithmetic, scaling, layers, relu, error_bound
 
 // The words that its claims are written in.
 part claim_words, terms
 
 // The lemmas that prove them.
+part proofs/end_lemmas
 part proofs/making_lemmas
 part proofs/operation_lemmas
 part proofs/scaling_lemmas
 part proofs/total_lemmas
+part proofs/error_bound_lemmas
 
 const negative_zero = 0x8000
 
@@ -71,6 +73,15 @@ inline fn Interval.ends(self) -> (F32, F32) {
   proof steps.to_f32_is_value(@lower())
   proof steps.to_f32_is_value(@upper())
   (@lower().to_f32(), @upper().to_f32())
+}
+
+// Returns the ends as whole numbers of 2^-24s.
+inline fn Interval.units(self) -> (Int, Int) {
+  claim result.0 == steps.value(@lower()) and result.1 == steps.value(@upper())
+  claim -infinite_units <= result.0 <= result.1 <= infinite_units
+
+  proof ends_are_in_order(self)
+  (tallies.units(@lower()), tallies.units(@upper()))
 }
 
 // Whether both ends are the same infinity, which is what a number that has overflowed becomes.

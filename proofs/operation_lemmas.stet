@@ -6,10 +6,6 @@
 
 part of outward
 
-spec fn is_in_range(x: F32) -> Bool {
-  -65_504.0 <= x <= 65_504.0 or x == F32.infinity() or x == -F32.infinity()
-}
-
 proof fn roots_keep_order(a: F32, b: F32) {
   require 0.0 <= a <= b
   claim a.sqrt() <= b.sqrt()
@@ -25,9 +21,6 @@ spec fn Interval.clears(self, lower: F32, upper: F32) -> Bool {
   (lower.is_nan() or steps.is_clear_below(@lower(), lower))
     and (upper.is_nan() or steps.is_clear_above(@upper(), upper))
 }
-
-spec fn Interval.low(self) -> End { end_of(@lower()) }
-spec fn Interval.high(self) -> End { end_of(@upper()) }
 
 proof fn sums_are_inside(xs: Interval, ys: Interval, sum: Interval) {
   (a, b, c, d) = (xs.low(), xs.high(), ys.low(), ys.high())
@@ -91,10 +84,6 @@ proof fn products_are_inside(
     a_corner_is_inside(b, d, least, greatest, products)  // Both upper ends.
     corners_limit_a_product(a.bound, :finite(x), b.bound, c.bound, :finite(y), d.bound, products)
   }
-}
-
-spec fn Interval.spans(self, x: Bound) -> Bool {
-  bound_of(@lower()).at_most(x) and x.at_most(bound_of(@upper()))
 }
 
 proof fn a_corner_is_inside(a: End, b: End, least: F32, greatest: F32, products: Interval) {

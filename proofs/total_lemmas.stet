@@ -25,16 +25,6 @@ spec fn corners_of(x: Interval, y: Interval, side: Side) -> Corners {
   if side is :below { Corners { a: -b, b: -a, c, d } } else { Corners { a, b, c, d } }
 }
 
-proof fn ends_are_in_order(x: Interval) {
-  (a, b) = (steps.value(x.lower()), steps.value(x.upper()))
-  claim -infinite_units <= a <= b <= infinite_units
-  claim bound_of(x.lower()) == corners.as_bound(a) and bound_of(x.upper()) == corners.as_bound(b)
-  claim (a == infinite_units) == (x.lower_bits == 0x7c00)
-  claim (b == -infinite_units) == (x.upper_bits == 0xfc00)
-
-  steps.value_orders_floats(x.upper(), x.lower())
-}
-
 // How far some terms go on each side, in units of 2^-48.
 spec data Reach { down: Int, up: Int, is_open_below: Bool, is_open_above: Bool }
 
@@ -438,40 +428,4 @@ proof fn equal_reaches_have_the_same_totals(interval: Interval, terms: [Term], o
   another_reaches_as_far(interval, terms, :below)
   another_reaches_as_far(interval, terms, :above)
   every_total_is_inside(interval, others)
-}
-
-// The member that's furthest from a device's answer is an end.
-
-proof fn finiteness_agrees(a: F16, b: F16, c: F16) {
-  claim [a, b, c].all(x => x.to_f32().is_finite())
-    == (steps.is_finite(a) and steps.is_finite(b) and steps.is_finite(c))
-
-  steps.finiteness_agrees(a)
-  steps.finiteness_agrees(b)
-  steps.finiteness_agrees(c)
-}
-
-proof fn an_end_is_furthest(xs: Interval, answer: Int, distance: Int) {
-  (a, b) = (steps.value(xs.lower()), steps.value(xs.upper()))
-  (x, limit) = (corners.as_member(answer), corners.as_member(distance))
-
-  require steps.is_finite(xs.lower()), steps.is_finite(xs.upper())
-  require distance == max(answer - a, b - answer)
-
-  claim xs.has_greatest_distance(x, limit)
-
-  ends_are_in_order(xs)
-  end = corners.as_member(if distance == answer - a { a } else { b })
-  prove xs.has(end) and limit.at_most(end.minus(x).abs())
-  prove every member: Fraction {
-    if xs.has(member) { member.minus(x).abs().at_most(limit) }
-  } by {
-    no_member_is_further(a, member, b, answer, distance)
-  }
-}
-
-proof fn no_member_is_further(a: Int, member: Fraction, b: Int, answer: Int, distance: Int) {
-  require corners.as_member(a).at_most(member), member.at_most(corners.as_member(b))
-  require answer - a <= distance, b - answer <= distance
-  claim member.minus(corners.as_member(answer)).abs().at_most(corners.as_member(distance))
 }
