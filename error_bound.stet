@@ -25,6 +25,6 @@ pub fn Interval.error_bound(self, answer: F16) -> F64 {
   at = tallies.units(answer)
   distance = max(at - lower, upper - at)
   proof an_end_is_furthest(self, at, distance)
-  prove 0 <= distance < 1 << 41 and bound_of(answer) == :finite(corners.as_member(at))
+  prove 0 <= distance < 1 << 41 and bound_of(answer) == :finite(from_units(at))
   F64(distance) / F64(1 << 24)
 }

@@ -12,6 +12,11 @@ pub spec data Fraction { numerator: Int, denominator: Int } where denominator > 
 
 pub spec fn whole_number(n: Int) -> Fraction { Fraction { numerator: n, denominator: 1 } }
 
+// `units` times 2^-24. Every finite half float is a whole number of those.
+internal spec fn from_units(units: Int) -> Fraction {
+  Fraction { numerator: units, denominator: 1 << 24 }
+}
+
 // `units` times 10^`exponent`. `power(n)` is 1 if n is negative.
 pub spec fn scientific(units: Int, exponent: Int) -> Fraction {
   Fraction { numerator: units * Int(10).power(exponent), denominator: Int(10).power(-exponent) }

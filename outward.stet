@@ -8,11 +8,11 @@ must not panic
 
 import half { F16 }
 import ./decimals
-import ./exact { Bound, Fraction, bound_of }
+import ./exact { Bound, Fraction, bound_of, from_units }
 import ./proofs/corners { Corners }
 import ./proofs/float_errors { End, end_of, greater_end, is_between, lesser_end, product_or_zero }
 import ./steps
-import ./tallies { Tally, as_fraction, infinite_units }
+import ./tallies { Tally, as_bound, as_fraction, infinite_units }
 
 // What an interval can do.
 part making, reading, arithmetic, scaling, layers, relu, error_bound

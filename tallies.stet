@@ -5,7 +5,7 @@
 
 import half { F16 }
 import ./decimals { Proxy }
-import ./exact { Fraction }
+import ./exact { Bound, Fraction, from_units }
 import ./steps
 
 part proofs/tally_lemmas
@@ -13,6 +13,12 @@ part proofs/tally_lemmas
 // Infinity counts as 65,536, which is beyond every finite half float.
 pub const infinite_units = 1 << 40
 pub type Units = Int where -infinite_units <= it <= infinite_units
+
+// What an end stands for, given its count of 2^-24s.
+pub spec fn as_bound(end: Int) -> Bound {
+  if end == infinite_units { return :infinity }
+  if end == -infinite_units { :minus_infinity } else { :finite(from_units(end)) }
+}
 
 // Returns how many times 2^-24 goes into `x`.
 pub inline fn units(x: F16) -> Int {

@@ -1,19 +1,10 @@
 // Shows how great a product of two intervals' members can be, in whole numbers.
 
-import ../exact { Bound, Fraction }
-import ../tallies { as_fraction, infinite_units }
+import ../exact { Bound, Fraction, from_units }
+import ../tallies { as_bound, as_fraction, infinite_units }
 
 // The factors [a, b] and [c, d], in units of 2^-24.
 pub spec data Corners { a: Int, b: Int, c: Int, d: Int }
-
-pub spec fn as_member(units: Int) -> Fraction {
-  Fraction { numerator: units, denominator: 1 << 24 }
-}
-
-pub spec fn as_bound(end: Int) -> Bound {
-  if end == infinite_units { return :infinity }
-  if end == -infinite_units { :minus_infinity } else { :finite(as_member(end)) }
-}
 
 pub spec fn is_member(low: Int, x: Fraction, high: Int) -> Bool {
   as_bound(low).at_most(:finite(x)) and Bound.finite(x).at_most(as_bound(high))
@@ -94,7 +85,7 @@ pub proof fn the_furthest_members_get_there(factors: Corners, extra: Int) {
 
   require factors.are_valid(), not factors.have_overflowed(), extra >= 0
 
-  claim is_member(factors.a, as_member(m), factors.b)
-    and is_member(factors.c, as_member(n), factors.d)
+  claim is_member(factors.a, from_units(m), factors.b)
+    and is_member(factors.c, from_units(n), factors.d)
   claim m * n >= factors.greatest() + if factors.is_open() { extra } else { 0 }
 }

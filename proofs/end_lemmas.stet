@@ -16,7 +16,7 @@ spec fn Interval.spans(self, x: Bound) -> Bool {
 proof fn ends_are_in_order(x: Interval) {
   (a, b) = (steps.value(x.lower()), steps.value(x.upper()))
   claim -infinite_units <= a <= b <= infinite_units
-  claim bound_of(x.lower()) == corners.as_bound(a) and bound_of(x.upper()) == corners.as_bound(b)
+  claim bound_of(x.lower()) == as_bound(a) and bound_of(x.upper()) == as_bound(b)
   claim (a == infinite_units) == (x.lower_bits == 0x7c00)
   claim (b == -infinite_units) == (x.upper_bits == 0xfc00)
 

@@ -13,7 +13,7 @@ proof fn finiteness_agrees(a: F16, b: F16, c: F16) {
 
 proof fn an_end_is_furthest(xs: Interval, answer: Int, distance: Int) {
   (a, b) = (steps.value(xs.lower()), steps.value(xs.upper()))
-  (x, limit) = (corners.as_member(answer), corners.as_member(distance))
+  (x, limit) = (from_units(answer), from_units(distance))
 
   require steps.is_finite(xs.lower()), steps.is_finite(xs.upper())
   require distance == max(answer - a, b - answer)
@@ -21,7 +21,7 @@ proof fn an_end_is_furthest(xs: Interval, answer: Int, distance: Int) {
   claim xs.has_greatest_distance(x, limit)
 
   ends_are_in_order(xs)
-  end = corners.as_member(if distance == answer - a { a } else { b })
+  end = from_units(if distance == answer - a { a } else { b })
   prove xs.has(end) and limit.at_most(end.minus(x).abs())
   prove every member: Fraction {
     if xs.has(member) { member.minus(x).abs().at_most(limit) }
@@ -31,7 +31,7 @@ proof fn an_end_is_furthest(xs: Interval, answer: Int, distance: Int) {
 }
 
 proof fn no_member_is_further(a: Int, member: Fraction, b: Int, answer: Int, distance: Int) {
-  require corners.as_member(a).at_most(member), member.at_most(corners.as_member(b))
+  require from_units(a).at_most(member), member.at_most(from_units(b))
   require answer - a <= distance, b - answer <= distance
-  claim member.minus(corners.as_member(answer)).abs().at_most(corners.as_member(distance))
+  claim member.minus(from_units(answer)).abs().at_most(from_units(distance))
 }

@@ -32,7 +32,7 @@ proof fn an_excess_compares_bounds(half: F16, end: F16, k: Int) {
 }
 
 proof fn scaled_units_compare_alike(m: Int, n: Int, factor: Fraction) {
-  (x, y) = (corners.as_member(m), corners.as_member(n).times(factor))
+  (x, y) = (from_units(m), from_units(n).times(factor))
   claim x.at_most(y) == (m * factor.denominator <= n * factor.numerator)
   claim y.at_most(x) == (m * factor.denominator >= n * factor.numerator)
 }

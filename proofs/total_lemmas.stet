@@ -190,7 +190,7 @@ proof fn a_total_is_within_its_limit(terms: [Term], picks: [Pick], side: Side) {
 spec fn Term.furthest_pick(self, side: Side, extra: Int) -> Pick {
   opaque
   (first, second) = @corners(side).furthest(extra)
-  Pick { first: side.facing(corners.as_member(first)), second: corners.as_member(second) }
+  Pick { first: side.facing(from_units(first)), second: from_units(second) }
 }
 
 proof fn a_pick_reaches_its_limit(term: Term, side: Side, extra: Int) {
