@@ -101,3 +101,9 @@ proof fn block_is_its_own_proxy(block: Int) {
   require 0 <= block < 16
   claim every at in 0..4096 { is_its_own_proxy(F16.from_bits(u16(block * 4096 + at))) }
 }
+
+type Volts = Decimal(3)
+
+// A generic function is only proved for the types that it's called with, so this calls one. Nothing
+// runs it, and it's `internal` only so that it isn't reported as unused.
+internal fn from_volts(x: Volts) -> Interval { Interval.from_decimal(x) }
