@@ -5,23 +5,28 @@
 // half float just as the decimal does.
 
 import ./exact { Fraction, scientific, written_number }
+import ./ieee
+import ./layout
 
 part proofs/decimal_lemmas
 
 // Every finite half float is a multiple of 2^-24, and so of 10^-24, and is less than 10^5.
-const binary_places = 24
-const places = 24
+const places = layout.binary_places
 const whole_digits = 5
 const too_large = 100_000
 
 // A proxy counts in units of 2^-25, so the half floats are even and an odd one lies between two.
 pub type Proxy = Int where -beyond_every_half <= it <= beyond_every_half
-const beyond_every_half = too_large << (binary_places + 1)
+const proxy_for_one = 2 * layout.units_in_one
+const beyond_every_half = too_large * proxy_for_one
+
+// Returns the number that a proxy counts, which fits in an F64 exactly.
+pub inline fn as_float(proxy: Proxy) -> F64 { F64(proxy) / F64(proxy_for_one) }
 
 // An even proxy is the number itself, and an odd one is less than a unit away from it. The largest
 // and the smallest also stand for whatever is beyond them.
 pub spec fn is_proxy_for(proxy: Int, x: Fraction) -> Bool {
-  error = x.numerator * (2 << binary_places) - proxy * x.denominator
+  error = x.numerator * (2 * ieee.units_in_one) - proxy * x.denominator
   if proxy == beyond_every_half { return error >= 0 }
   if proxy == -beyond_every_half { return error <= 0 }
   if proxy % 2 == 0 { error == 0 } else { -x.denominator < error < x.denominator }
@@ -123,8 +128,8 @@ fn proxy_for_fraction(numerator: i128, denominator: i128) -> Proxy {
   claim result >= 0 and is_proxy_for(result, Fraction { numerator, denominator })
 
   if numerator >= too_large * denominator { return beyond_every_half }
-  scaled = numerator * (1 << binary_places)
-  Int(scaled / denominator) * 2 + if scaled % denominator == 0 { 0 } else { 1 }
+  in_units = numerator * layout.units_in_one
+  Int(in_units / denominator) * 2 + if in_units % denominator == 0 { 0 } else { 1 }
 }
 
 fn read_exponent(text: [u8]) -> Exponent? {

@@ -11,8 +11,7 @@ pub fn Interval.error_bound(self, answer: F16) -> F64 {
   // Neither side of the equation is rounded, since an F64 holds 53 bits.
   claim if result.is_finite() and bound_of(answer) is :finite(x) {
     any units in 0..1 << 41 {
-      result == F64(units) / 16_777_216.0
-        and @has_greatest_distance(x, Fraction { numerator: units, denominator: 1 << 24 })
+      result == F64(units) / F64(ieee.units_in_one) and @has_greatest_distance(x, from_units(units))
     }
   }
 
@@ -26,5 +25,5 @@ pub fn Interval.error_bound(self, answer: F16) -> F64 {
   distance = max(at - lower, upper - at)
   proof an_end_is_furthest(self, at, distance)
   prove 0 <= distance < 1 << 41 and bound_of(answer) == :finite(from_units(at))
-  F64(distance) / F64(1 << 24)
+  F64(distance) / F64(layout.units_in_one)
 }

@@ -3,6 +3,7 @@
 pub module
 
 import half { F16 }
+import ./ieee
 import ./steps
 
 part proofs/exact_lemmas
@@ -14,7 +15,7 @@ pub spec fn whole_number(n: Int) -> Fraction { Fraction { numerator: n, denomina
 
 // `units` times 2^-24. Every finite half float is a whole number of those.
 internal spec fn from_units(units: Int) -> Fraction {
-  Fraction { numerator: units, denominator: 1 << 24 }
+  Fraction { numerator: units, denominator: ieee.units_in_one }
 }
 
 // `units` times 10^`exponent`. `power(n)` is 1 if n is negative.
@@ -84,9 +85,9 @@ pub spec type Bound = minus_infinity | finite(Fraction) | infinity
 
 pub spec fn bound_of(x: F16) -> Bound {
   match x.bits() {
-    0xfc00 => :minus_infinity
-    0x7c00 => :infinity
-    else => :finite(Fraction { numerator: steps.value(x), denominator: 1 << 24 })
+    ieee.minus_infinity_bits => :minus_infinity
+    ieee.infinity_bits => :infinity
+    else => :finite(from_units(steps.value(x)))
   }
 }
 

@@ -84,8 +84,6 @@ fn around_proxy(proxy: decimals.Proxy) -> Interval {
   interval
 }
 
-inline fn as_float(proxy: decimals.Proxy) -> F64 { F64(proxy) / F64(1 << 25) }
-
 fn around(x: F64) -> Interval {
   proved require not x.is_nan()
   claim result.is_narrowest_around(x)
@@ -100,9 +98,9 @@ fn around(x: F64) -> Interval {
 }
 
 inline fn without_negative_zero(x: F16) -> F16 {
-  claim result.bits() != negative_zero and steps.value(result) == steps.value(x)
+  claim result.bits() != ieee.negative_zero_bits and steps.value(result) == steps.value(x)
   claim if steps.is_nan(x) { result == x } else { result.to_f32() == x.to_f32() }
 
   proof steps.to_f32_is_value(x)
-  if x.bits() == negative_zero { F16.from_bits(0) } else { x }
+  if x.bits() == layout.negative_zero_bits { F16.from_bits(0) } else { x }
 }

@@ -7,8 +7,10 @@ pub module
 must not panic
 
 import half { F16 }
-import ./decimals
+import ./decimals { as_float }
 import ./exact { Bound, Fraction, bound_of, from_units }
+import ./ieee
+import ./layout
 import ./proofs/corners { Corners }
 import ./proofs/float_errors { End, end_of, greater_end, is_between, lesser_end, product_or_zero }
 import ./steps
@@ -28,8 +30,6 @@ part proofs/scaling_lemmas
 part proofs/total_lemmas
 part proofs/error_bound_lemmas
 
-const negative_zero = 0x8000
-
 // The numbers from one half float to another, including both. An infinite end means that there's
 // no bound on that side.
 //
@@ -39,7 +39,7 @@ pub type Interval { lower_bits: u16, upper_bits: u16 }
   // The ends are in order. A comparison with a NaN is false, so neither is one.
   claim F32.from_half_bits(@lower_bits) <= F32.from_half_bits(@upper_bits)
   // A zero end is the positive zero, since `==` compares the bits.
-  claim @lower_bits != negative_zero and @upper_bits != negative_zero
+  claim @lower_bits != ieee.negative_zero_bits and @upper_bits != ieee.negative_zero_bits
 
 Interval is Equal
 
@@ -52,7 +52,7 @@ pub proof fn equal_ends_make_equal_intervals(x: Interval, y: Interval) {
 
 inline fn between(lower: F16, upper: F16) -> Interval {
   proved require lower.to_f32() <= upper.to_f32()
-  proved require lower.bits() != negative_zero and upper.bits() != negative_zero
+  proved require lower.bits() != ieee.negative_zero_bits and upper.bits() != ieee.negative_zero_bits
 
   Interval { lower_bits: lower.bits(), upper_bits: upper.bits() }
 }
@@ -61,7 +61,7 @@ inline fn between(lower: F16, upper: F16) -> Interval {
 pub inline fn Interval.whole() -> Interval {
   claim every x: Fraction { result.has(x) }
 
-  Interval { lower_bits: 0xfc00, upper_bits: 0x7c00 }
+  Interval { lower_bits: layout.minus_infinity_bits, upper_bits: layout.infinity_bits }
 }
 
 pub inline fn Interval.lower(self) -> F16 { F16.from_bits(@lower_bits) }
@@ -86,7 +86,7 @@ inline fn Interval.units(self) -> (Int, Int) {
 
 // Whether both ends are the same infinity, which is what a number that has overflowed becomes.
 inline fn Interval.is_lone_infinity(self) -> Bool {
-  (@lower_bits == 0x7c00) | (@upper_bits == 0xfc00)
+  (@lower_bits == layout.infinity_bits) | (@upper_bits == layout.minus_infinity_bits)
 }
 
 pub type Problem = not_a_number | not_a_decimal | reversed_ends | no_real_root | mismatched_lengths

@@ -29,6 +29,6 @@ fn exact_text(x: F16) -> Text {
 
   // An odd multiple of 2^-n has exactly n decimal places.
   number = F64(x.to_f32())
-  units = (number * F64(1 << 24)).to_int_clamped()
-  number.to_fixed(max(24 - units.trailing_zeros(), 0))
+  units = (number * F64(layout.units_in_one)).to_int_clamped()
+  number.to_fixed(max(layout.binary_places - units.trailing_zeros(), 0))
 }

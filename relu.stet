@@ -18,5 +18,5 @@ pub inline fn Interval.relu(self) -> Interval {
 }
 
 inline fn rectified(x: F16) -> F16 {
-  if x.bits() >= negative_zero { F16.from_bits(0) } else { x }
+  if x.bits() >= layout.sign_bit { F16.from_bits(0) } else { x }
 }

@@ -10,22 +10,25 @@ pub module
 must not panic
 
 import half { F16 }
+import ./ieee
+import ./layout { magnitude_mask, sign_bit }
 
 part proofs/step_lemmas, proofs/rounding_lemmas, proofs/shift_lemmas
 
-const sign_bit = 0x8000
-const magnitude_mask = 0x7fff
-const infinity_rank = 0x7c00
+const infinity_rank = layout.infinity_bits
 
 // Returns the next half float above `x`. Infinity and NaN stay as they are.
 pub inline fn up(x: F16) -> F16 {
   claim if is_nan(x) { result == x } else { not is_nan(result) and value(result) >= value(x) }
-  claim if not is_nan(x) and x.bits() != 0x7c00 { are_neighbours(x, result) }
+  claim if not is_nan(x) and x.bits() != ieee.infinity_bits { are_neighbours(x, result) }
   claim if not x.to_f32().is_nan() { result.to_f32() >= x.to_f32() }
-  claim if x.bits() == 0x7bff { result.bits() == 0x7c00 }  // From 65,504 to infinity.
+  claim if x.bits() == 0x7bff { result.bits() == ieee.infinity_bits }  // From 65,504.
 
   // A step adds 1 to the rank.
-  prove if not is_nan(x) and x.bits() != 0x7c00 { rank(number_up(x)) == rank(x) + 1 } by bits
+  prove if not is_nan(x) and x.bits() != ieee.infinity_bits {
+    rank(number_up(x)) == rank(x) + 1
+  } by bits
+
   proof adjacent_ranks_are_neighbours(x, number_up(x))
   proof value_orders_floats(number_up(x), x)
   if is_nan(x) { x } else { number_up(x) }
@@ -34,12 +37,15 @@ pub inline fn up(x: F16) -> F16 {
 // Returns the next half float below `x`. Negative infinity and NaN stay as they are.
 pub inline fn down(x: F16) -> F16 {
   claim if is_nan(x) { result == x } else { not is_nan(result) and value(result) <= value(x) }
-  claim if not is_nan(x) and x.bits() != 0xfc00 { are_neighbours(result, x) }
+  claim if not is_nan(x) and x.bits() != ieee.minus_infinity_bits { are_neighbours(result, x) }
   claim if not x.to_f32().is_nan() { result.to_f32() <= x.to_f32() }
-  claim if x.bits() == 0xfbff { result.bits() == 0xfc00 }  // From -65,504 to negative infinity.
+  claim if x.bits() == 0xfbff { result.bits() == ieee.minus_infinity_bits }  // From -65,504.
 
   // A step takes 1 from the rank.
-  prove if not is_nan(x) and x.bits() != 0xfc00 { rank(x) == rank(number_down(x)) + 1 } by bits
+  prove if not is_nan(x) and x.bits() != ieee.minus_infinity_bits {
+    rank(x) == rank(number_down(x)) + 1
+  } by bits
+
   proof adjacent_ranks_are_neighbours(number_down(x), x)
   proof value_orders_floats(x, number_down(x))
   if is_nan(x) { x } else { number_down(x) }
@@ -111,7 +117,7 @@ inline fn from_rank(n: i32) -> F16 {
 pub spec fn value(x: F16) -> Int {
   (exponent, fraction) = (Int((x.bits() >> 10) & 31), Int(x.bits() & 1023))
   size = if exponent == 0 { fraction } else { (1024 + fraction) << (exponent - 1) }
-  if x.bits() >= 0x8000 { -size } else { size }
+  if x.bits() >= ieee.sign_bit { -size } else { size }
 }
 
 // Whether `low` is less than `high`, with no half float between them.
@@ -130,8 +136,8 @@ pub proof fn to_f32_is_value(x: F16) {
 pub spec fn to_f32_agrees(x: F16) -> Bool {
   number = x.to_f32()
   if is_nan(x) { return number.is_nan() }
-  if x.bits() == 0x7c00 { return number == F32.infinity() }
-  if x.bits() == 0xfc00 { return number == -F32.infinity() }
+  if x.bits() == ieee.infinity_bits { return number == F32.infinity() }
+  if x.bits() == ieee.minus_infinity_bits { return number == -F32.infinity() }
   is_scaled(number, value(x)) and is_scaled(-number, -value(x))
 }
 
@@ -139,6 +145,6 @@ pub spec fn to_f32_agrees(x: F16) -> Bool {
 // of the equation is rounded.
 pub spec fn is_scaled(number: F32, units: Int) -> Bool {
   -65_504.0 <= number <= 65_504.0
-    and -(65_504 << 24) <= units <= 65_504 << 24
-    and F64(number) == F64(units) / 16_777_216.0
+    and -65_504 * ieee.units_in_one <= units <= 65_504 * ieee.units_in_one
+    and F64(number) == F64(units) / F64(ieee.units_in_one)
 }

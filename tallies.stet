@@ -6,12 +6,13 @@
 import half { F16 }
 import ./decimals { Proxy }
 import ./exact { Bound, Fraction, from_units }
+import ./layout
 import ./steps
 
 part proofs/tally_lemmas
 
 // Infinity counts as 65,536, which is beyond every finite half float.
-pub const infinite_units = 1 << 40
+pub const infinite_units = 65_536 * layout.units_in_one
 pub type Units = Int where -infinite_units <= it <= infinite_units
 
 // What an end stands for, given its count of 2^-24s.

@@ -9,7 +9,7 @@ proof fn the_table_has_powers(n: Int) {
 
 // `units` is a half float's value, which counts in 2^-24.
 pub proof fn a_proxy_compares_alike(proxy: Proxy, x: Fraction, units: Int) {
-  half = Fraction { numerator: units, denominator: 1 << binary_places }
+  half = exact.from_units(units)
 
   require is_proxy_for(proxy, x), -beyond_every_half < 2 * units < beyond_every_half
 
@@ -67,10 +67,10 @@ proof fn one_more_digit(total: Int, rest: Int, units: Int, digit: Int, power: In
 }
 
 proof fn a_summary_shares_a_proxy(proxy: Proxy, total: Int, rest: Int, units: Int, exponent: Int) {
-  (power, one) = (exponent + places + 1, powers_of_ten[places + 1])
+  (power, denominator) = (exponent + places + 1, powers_of_ten[places + 1])
 
   require is_summary(total, rest, units, power)
-  require is_proxy_for(proxy, Fraction { numerator: total + rest, denominator: one })
+  require is_proxy_for(proxy, Fraction { numerator: total + rest, denominator })
 
   claim is_proxy_for(proxy, scientific(units, exponent))
 
@@ -87,7 +87,7 @@ proof fn a_summary_shares_a_proxy(proxy: Proxy, total: Int, rest: Int, units: In
 
     equal_fractions_share_a_proxy(
       proxy,
-      Fraction { numerator: total, denominator: one },
+      Fraction { numerator: total, denominator },
       scientific(units, exponent),
     )
   }
@@ -95,16 +95,16 @@ proof fn a_summary_shares_a_proxy(proxy: Proxy, total: Int, rest: Int, units: In
 
 // No multiple of 2^-24 is strictly between two multiples of 10^-24.
 proof fn finer_places_change_nothing(proxy: Proxy, total: Int, rest: Int, units: Int, scale: Int) {
-  one = powers_of_ten[places + 1]
+  denominator = powers_of_ten[places + 1]
 
   require scale > 0, total % 10 == 0, total * scale <= units < (total + 10) * scale
   require rest == if units == total * scale { 0 } else { 1 }
-  require is_proxy_for(proxy, Fraction { numerator: total + rest, denominator: one })
+  require is_proxy_for(proxy, Fraction { numerator: total + rest, denominator })
 
-  claim is_proxy_for(proxy, Fraction { numerator: units, denominator: scale * one })
+  claim is_proxy_for(proxy, Fraction { numerator: units, denominator: scale * denominator })
 
   // A step of 2^-24, in the units of `total`.
-  step = one >> binary_places
+  step = denominator / ieee.units_in_one
   if proxy % 2 != 0 {
     prove (proxy - 1) / 2 * step * scale < units < (proxy + 1) / 2 * step * scale
   }

@@ -17,8 +17,8 @@ proof fn ends_are_in_order(x: Interval) {
   (a, b) = (steps.value(x.lower()), steps.value(x.upper()))
   claim -infinite_units <= a <= b <= infinite_units
   claim bound_of(x.lower()) == as_bound(a) and bound_of(x.upper()) == as_bound(b)
-  claim (a == infinite_units) == (x.lower_bits == 0x7c00)
-  claim (b == -infinite_units) == (x.upper_bits == 0xfc00)
+  claim (a == infinite_units) == (x.lower_bits == ieee.infinity_bits)
+  claim (b == -infinite_units) == (x.upper_bits == ieee.minus_infinity_bits)
 
   steps.value_orders_floats(x.upper(), x.lower())
 }

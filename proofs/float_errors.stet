@@ -3,10 +3,8 @@
 
 import half { F16 }
 import ../exact { Bound, Fraction, bound_of }
+import ../ieee { units_in_one }
 import ../steps { is_clear_above, is_clear_below, is_scaled, margin }
-
-// The number 1, in the units of `steps.value`.
-const one = 1 << 24
 
 // An end of an interval, as the code has it and as the claims do.
 pub spec data End { number: F32, bound: Bound }
@@ -16,7 +14,7 @@ spec fn stands_for(x: F32, bound: Bound) -> Bool {
   opaque
   match bound {
     :minus_infinity => x == -F32.infinity()
-    :finite(fraction) => fraction.denominator == one and is_scaled(x, fraction.numerator)
+    :finite(fraction) => fraction.denominator == units_in_one and is_scaled(x, fraction.numerator)
     :infinity => x == F32.infinity()
   }
 }
@@ -114,18 +112,22 @@ pub proof fn a_product_is_covered(a: End, b: End, end: F16) {
 proof fn product_error(x: F32, m: Int, y: F32, n: Int, end: F32, units: Int) {
   require is_scaled(x, m), is_scaled(y, n)
   claim (x * y).is_finite()
-  claim if is_scaled(end, units) and end + margin(end) < x * y { units * one <= m * n } by {
+  claim if is_scaled(end, units) and end + margin(end) < x * y {
+    units * units_in_one <= m * n
+  } by {
     below_a_product(x, m, y, n, end, units)
   }
 
-  claim if is_scaled(end, units) and end - margin(end) > x * y { units * one >= m * n } by {
+  claim if is_scaled(end, units) and end - margin(end) > x * y {
+    units * units_in_one >= m * n
+  } by {
     above_a_product(x, m, y, n, end, units)
   }
 }
 
 proof fn below_a_product(x: F32, m: Int, y: F32, n: Int, end: F32, units: Int) {
   require is_scaled(x, m), is_scaled(y, n), is_scaled(end, units), end + margin(end) < x * y
-  claim units * one <= m * n by {
+  claim units * units_in_one <= m * n by {
     // With every sign known, the search is short enough for a user's release.
     cases x >= 0.0
     cases y >= 0.0    // The other factor.
@@ -135,7 +137,7 @@ proof fn below_a_product(x: F32, m: Int, y: F32, n: Int, end: F32, units: Int) {
 
 proof fn above_a_product(x: F32, m: Int, y: F32, n: Int, end: F32, units: Int) {
   require is_scaled(x, m), is_scaled(y, n), is_scaled(end, units), end - margin(end) > x * y
-  claim units * one >= m * n by {
+  claim units * units_in_one >= m * n by {
     // With every sign known, the search is short enough for a user's release.
     cases x >= 0.0
     cases y >= 0.0    // The other factor.
@@ -167,11 +169,15 @@ proof fn quotient_error(x: F32, m: Int, y: F32, n: Int, end: F32, units: Int) {
   require is_scaled(x, m), is_scaled(y, n), n > 0
   claim y >= 5e-8
   claim (x / y).is_finite()
-  claim if is_scaled(end, units) and end + margin(end) < x / y { units * n <= m * one } by {
+  claim if is_scaled(end, units) and end + margin(end) < x / y {
+    units * n <= m * units_in_one
+  } by {
     below_a_quotient(x, m, y, n, end, units)
   }
 
-  claim if is_scaled(end, units) and end - margin(end) > x / y { units * n >= m * one } by {
+  claim if is_scaled(end, units) and end - margin(end) > x / y {
+    units * n >= m * units_in_one
+  } by {
     above_a_quotient(x, m, y, n, end, units)
   }
 }
@@ -179,13 +185,13 @@ proof fn quotient_error(x: F32, m: Int, y: F32, n: Int, end: F32, units: Int) {
 proof fn below_a_quotient(x: F32, m: Int, y: F32, n: Int, end: F32, units: Int) {
   require is_scaled(x, m), is_scaled(y, n), is_scaled(end, units), n > 0, y >= 5e-8
   require end + margin(end) < x / y
-  claim units * n <= m * one by { cases end >= 0.0 }
+  claim units * n <= m * units_in_one by { cases end >= 0.0 }
 }
 
 proof fn above_a_quotient(x: F32, m: Int, y: F32, n: Int, end: F32, units: Int) {
   require is_scaled(x, m), is_scaled(y, n), is_scaled(end, units), n > 0, y >= 5e-8
   require end - margin(end) > x / y
-  claim units * n >= m * one by { cases end >= 0.0 }
+  claim units * n >= m * units_in_one by { cases end >= 0.0 }
 }
 
 pub proof fn a_root_is_covered(a: End, x: Fraction, end: F16) {
@@ -213,16 +219,16 @@ pub proof fn a_root_is_covered(a: End, x: Fraction, end: F16) {
 
 proof fn root_error(x: F32, m: Int, end: F32, units: Int) {
   require is_scaled(x, m), is_scaled(end, units), x >= 0.0
-  claim if end + margin(end) < x.sqrt() and units > 0 { units * units <= m * one }
+  claim if end + margin(end) < x.sqrt() and units > 0 { units * units <= m * units_in_one }
 
-  claim if end - margin(end) > x.sqrt() { units >= 0 and units * units >= m * one } by {
+  claim if end - margin(end) > x.sqrt() { units >= 0 and units * units >= m * units_in_one } by {
     above_a_root(x, m, end, units)
   }
 }
 
 proof fn above_a_root(x: F32, m: Int, end: F32, units: Int) {
   require is_scaled(x, m), is_scaled(end, units), x >= 0.0, end >= 0.0, end - margin(end) > x.sqrt()
-  claim units * units >= m * one
+  claim units * units >= m * units_in_one
 }
 
 pub proof fn signs_agree(a: End) {

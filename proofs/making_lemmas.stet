@@ -88,7 +88,8 @@ proof fn halving_keeps_order(proxy: decimals.Proxy, number: F32, units: Int) {
 }
 
 spec fn is_its_own_proxy(x: F16) -> Bool {
-  not x.to_f32().is_finite() or F64(x.to_f32()) == F64(2 * steps.value(x)) / F64(1 << 25)
+  not x.to_f32().is_finite()
+    or F64(x.to_f32()) == F64(2 * steps.value(x)) / F64(2 * ieee.units_in_one)
 }
 
 proof fn a_half_is_its_own_proxy(x: F16) {

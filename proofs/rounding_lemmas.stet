@@ -8,12 +8,14 @@ internal spec fn margin(x: F32) -> F32 { x.abs() * 1e-4 + 1e-8 }
 
 internal spec fn is_clear_below(low: F16, x: F32) -> Bool {
   opaque
-  low.bits() == 0xfc00 or (is_finite(low) and low.to_f32() + margin(low.to_f32()) < x)
+  low.bits() == ieee.minus_infinity_bits
+    or (is_finite(low) and low.to_f32() + margin(low.to_f32()) < x)
 }
 
 internal spec fn is_clear_above(high: F16, x: F32) -> Bool {
   opaque
-  high.bits() == 0x7c00 or (is_finite(high) and high.to_f32() - margin(high.to_f32()) > x)
+  high.bits() == ieee.infinity_bits
+    or (is_finite(high) and high.to_f32() - margin(high.to_f32()) > x)
 }
 
 // A number within the margin of a half float rounds to it. So one that rounds to its neighbour is
@@ -28,7 +30,8 @@ internal proof fn a_step_down_is_clear(x: F32) {
   margins_round_back(low)
 
   // The rounded number is one rank above `low`, unless both are negative infinity.
-  prove low.bits() == 0xfc00 or (is_finite(low) and rank(F16.from_f32(x)) == rank(low) + 1)
+  prove low.bits() == ieee.minus_infinity_bits
+    or (is_finite(low) and rank(F16.from_f32(x)) == rank(low) + 1)
   rounding_keeps_order(x, low.to_f32() + margin(low.to_f32()))
 }
 
@@ -42,7 +45,8 @@ internal proof fn a_step_up_is_clear(x: F32) {
   margins_round_back(high)
 
   // The rounded number is one rank below `high`, unless both are infinity.
-  prove high.bits() == 0x7c00 or (is_finite(high) and rank(F16.from_f32(x)) == rank(high) - 1)
+  prove high.bits() == ieee.infinity_bits
+    or (is_finite(high) and rank(F16.from_f32(x)) == rank(high) - 1)
   rounding_keeps_order(high.to_f32() - margin(high.to_f32()), x)
 }
 
@@ -142,8 +146,8 @@ proof fn rounding_keeps_order(x: F32, y: F32) {
 
 proof fn rounding_keeps_sign(x: F32) {
   require not x.is_nan()
-  claim if x > 0.0 { x.half_bits() < sign_bit }
-  claim if x < 0.0 { x.half_bits() >= sign_bit }
+  claim if x > 0.0 { x.half_bits() < ieee.sign_bit }
+  claim if x < 0.0 { x.half_bits() >= ieee.sign_bit }
   claim if x == 0.0 { (x.half_bits() & magnitude_mask) == 0 }
 
   rounding_a_subnormal(x)
@@ -175,5 +179,5 @@ proof fn rounding_a_subnormal(x: F32) {
   }
 
   claim if is_small { (x.half_bits() & magnitude_mask) == sum.bits() - 0x3f00_0000 }
-  claim (x.half_bits() >= sign_bit) == (x.bits() >= 0x8000_0000)
+  claim (x.half_bits() >= ieee.sign_bit) == (x.bits() >= 0x8000_0000)
 }

@@ -10,7 +10,7 @@ proof fn a_scaled_end_compares_alike(end: F16, k: Int, half: F16) {
     Int.min_value() <= k <= Int.max_value()
 
   claim not low.to_f32().is_nan() and not high.to_f32().is_nan()
-  claim low.bits() != negative_zero and high.bits() != negative_zero
+  claim low.bits() != ieee.negative_zero_bits and high.bits() != ieee.negative_zero_bits
   claim (half.to_f32() <= low.to_f32()) == bound_of(half).at_most(bound_of(end).scaled(k))
   claim (high.to_f32() <= half.to_f32()) == bound_of(end).scaled(k).at_most(bound_of(half))
 
@@ -48,8 +48,8 @@ proof fn scaled_ends_are_in_order(xs: Interval, k: Int) {
   require Int.min_value() <= k <= Int.max_value()
 
   claim low.to_f32() <= high.to_f32()
-    and low.bits() != negative_zero
-    and high.bits() != negative_zero
+    and low.bits() != ieee.negative_zero_bits
+    and high.bits() != ieee.negative_zero_bits
 
   (a, b) = (bound_of(xs.lower()), bound_of(xs.upper()))
   a_scaled_end_compares_alike(xs.lower(), k, xs.lower())

@@ -14,7 +14,10 @@ internal proof fn scaling_rounds_outward(x: F16, k: Int, half: F16) {
 
   require not is_nan(x), not is_nan(half), Int.min_value() <= k <= Int.max_value()
 
-  claim not is_nan(low) and not is_nan(high) and low.bits() != sign_bit and high.bits() != sign_bit
+  claim not is_nan(low)
+    and not is_nan(high)
+    and low.bits() != ieee.negative_zero_bits
+    and high.bits() != ieee.negative_zero_bits
   claim (value(half) <= value(low)) == (excess(half, x, k) <= 0)
   claim (value(half) >= value(high)) == (excess(half, x, k) >= 0)
 
@@ -39,7 +42,7 @@ spec fn value_at(n: i32) -> Int {
 proof fn ranks_go_both_ways(x: F16, n: i32) {
   require -infinity_rank <= n <= infinity_rank
   claim value_at(rank(x)) == value(x) and value_at(-rank(x)) == -value(x) by bits
-  claim rank(from_rank(n)) == n and from_rank(n).bits() != sign_bit by bits
+  claim rank(from_rank(n)) == n and from_rank(n).bits() != ieee.negative_zero_bits by bits
 }
 
 proof fn values_rise_with_ranks(m: i32, n: i32) {
@@ -112,7 +115,7 @@ proof fn wider_shifts_compare_alike(m: Int, n: Int, k: Int) {
 }
 
 internal proof fn a_zero_shift_changes_nothing(x: F16) {
-  require not x.to_f32().is_nan(), x.bits() != sign_bit
+  require not x.to_f32().is_nan(), x.bits() != ieee.negative_zero_bits
   claim scaled_down(x, 0) == x and scaled_up(x, 0) == x
 
   to_f32_is_value(x)
@@ -136,6 +139,8 @@ proof fn an_unshifted_excess_orders_values(half: F16, x: F16) {
 }
 
 proof fn equal_values_have_equal_bits(a: F16, b: F16) {
-  require a.bits() != sign_bit, b.bits() != sign_bit, value(a) == value(b)
+  require a.bits() != ieee.negative_zero_bits,
+    b.bits() != ieee.negative_zero_bits,
+    value(a) == value(b)
   claim a == b by bits
 }

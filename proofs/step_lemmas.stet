@@ -43,7 +43,7 @@ internal proof fn value_orders_floats(a: F16, b: F16) {
 }
 
 internal proof fn equal_floats_have_equal_bits(a: F16, b: F16) {
-  require a.bits() != sign_bit, b.bits() != sign_bit
+  require a.bits() != ieee.negative_zero_bits, b.bits() != ieee.negative_zero_bits
   claim if a.to_f32() == b.to_f32() { a.bits() == b.bits() }
 
   value_orders_floats(a, b)

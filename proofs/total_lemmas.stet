@@ -270,7 +270,7 @@ spec fn is_ceiling(end: F16, x: Fraction) -> Bool {
 
 spec fn Interval.starts_at(self, reach: Reach) -> Bool {
   if reach.is_open_below {
-    @lower_bits == 0xfc00
+    @lower_bits == ieee.minus_infinity_bits
   } else {
     is_floor(@lower(), as_fraction(-reach.down))
   }
@@ -278,7 +278,7 @@ spec fn Interval.starts_at(self, reach: Reach) -> Bool {
 
 spec fn Interval.stops_at(self, reach: Reach) -> Bool {
   if reach.is_open_above {
-    @upper_bits == 0x7c00
+    @upper_bits == ieee.infinity_bits
   } else {
     is_ceiling(@upper(), as_fraction(reach.up))
   }
@@ -386,8 +386,10 @@ proof fn another_is_no_narrower(interval: Interval, other: Interval, terms: [Ter
   ends_are_in_order(other)
   another_reaches_as_far(other, terms, :below)
   another_reaches_as_far(other, terms, :above)
-  prove if is_open_on(terms, :below) { other.lower_bits == 0xfc00 }
-  prove if is_open_on(terms, :above) { other.upper_bits == 0x7c00 }  // The mirror image.
+  prove if is_open_on(terms, :below) { other.lower_bits == ieee.minus_infinity_bits }
+
+  // The mirror image.
+  prove if is_open_on(terms, :above) { other.upper_bits == ieee.infinity_bits }
 }
 
 proof fn a_rounded_reach_is_the_answer(interval: Interval, terms: [Term]) {
