@@ -15,7 +15,7 @@ pub fn Interval.error_bound(self, answer: F16) -> F64 {
     }
   }
 
-  proof finiteness_agrees(answer, @lower(), @upper())
+  proof finiteness_of_three_agrees(answer, @lower(), @upper())
   if not (steps.is_finite(answer) and steps.is_finite(@lower()) and steps.is_finite(@upper())) {
     return F64.infinity()
   }

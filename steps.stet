@@ -143,6 +143,9 @@ pub spec fn to_f32_agrees(x: F16) -> Bool {
 
 // Whether `number` is `units` times 2^-24, within the range of the finite half floats. Neither side
 // of the equation is rounded.
+//
+// Read the name as "has this many units". It's public, so it stays, but everywhere else in the
+// package *scaling* means multiplying an interval or its ends by 2^k.
 pub spec fn is_scaled(number: F32, units: Int) -> Bool {
   -65_504.0 <= number <= 65_504.0
     and -65_504 * ieee.units_in_one <= units <= 65_504 * ieee.units_in_one

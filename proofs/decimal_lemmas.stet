@@ -32,10 +32,10 @@ spec fn is_summary(total: Int, rest: Int, units: Int, power: Int) -> Bool {
     return total % 10 == 0 and total == units * ten_to(power) and rest == 0
   }
 
-  scale = ten_to(-power)
+  divisor = ten_to(-power)
   total % 10 == 0
-    and total * scale <= units < (total + 10) * scale
-    and rest == if units == total * scale { 0 } else { 1 }
+    and total * divisor <= units < (total + 10) * divisor
+    and rest == if units == total * divisor { 0 } else { 1 }
 }
 
 proof fn a_digit_extends_a_summary(total: Int, rest: Int, digits: [u8], at: Int, power: Int) {
@@ -94,19 +94,25 @@ proof fn a_summary_shares_a_proxy(proxy: Proxy, total: Int, rest: Int, units: In
 }
 
 // No multiple of 2^-24 is strictly between two multiples of 10^-24.
-proof fn finer_places_change_nothing(proxy: Proxy, total: Int, rest: Int, units: Int, scale: Int) {
+proof fn finer_places_change_nothing(
+  proxy: Proxy,
+  total: Int,
+  rest: Int,
+  units: Int,
+  divisor: Int,
+) {
   denominator = powers_of_ten[places + 1]
 
-  require scale > 0, total % 10 == 0, total * scale <= units < (total + 10) * scale
-  require rest == if units == total * scale { 0 } else { 1 }
+  require divisor > 0, total % 10 == 0, total * divisor <= units < (total + 10) * divisor
+  require rest == if units == total * divisor { 0 } else { 1 }
   require is_proxy_for(proxy, Fraction { numerator: total + rest, denominator })
 
-  claim is_proxy_for(proxy, Fraction { numerator: units, denominator: scale * denominator })
+  claim is_proxy_for(proxy, Fraction { numerator: units, denominator: divisor * denominator })
 
   // A step of 2^-24, in the units of `total`.
   step = denominator / ieee.units_in_one
   if proxy % 2 != 0 {
-    prove (proxy - 1) / 2 * step * scale < units < (proxy + 1) / 2 * step * scale
+    prove (proxy - 1) / 2 * step * divisor < units < (proxy + 1) / 2 * step * divisor
   }
 }
 

@@ -2,7 +2,7 @@
 
 part of outward
 
-proof fn finiteness_agrees(a: F16, b: F16, c: F16) {
+proof fn finiteness_of_three_agrees(a: F16, b: F16, c: F16) {
   claim [a, b, c].all(x => x.to_f32().is_finite())
     == (steps.is_finite(a) and steps.is_finite(b) and steps.is_finite(c))
 

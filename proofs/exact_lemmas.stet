@@ -48,11 +48,11 @@ proof fn times_keeps_order(a: Bound, b: Bound, factor: Bound) {
   claim if factor.is_negative() { b.times(factor).at_most(a.times(factor)) }
 
   if a is :finite(x) and b is :finite(y) and factor is :finite(z) {
-    fractions_scale_in_order(x, y, z)
+    fraction_times_keeps_order(x, y, z)
   }
 }
 
-proof fn fractions_scale_in_order(a: Fraction, b: Fraction, factor: Fraction) {
+proof fn fraction_times_keeps_order(a: Fraction, b: Fraction, factor: Fraction) {
   require a.at_most(b)
   claim if factor.numerator >= 0 { a.times(factor).at_most(b.times(factor)) }
   claim if factor.numerator < 0 { b.times(factor).at_most(a.times(factor)) }

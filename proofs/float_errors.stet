@@ -244,6 +244,6 @@ pub proof fn orders_agree(a: End, b: End) {
   claim (a.number <= b.number) == a.bound.at_most(b.bound)
 
   if a.bound is :finite(p) and b.bound is :finite(q) {
-    steps.scaling_keeps_order(b.number, a.number, q.numerator, p.numerator)
+    steps.units_order_floats(b.number, a.number, q.numerator, p.numerator)
   }
 }

@@ -2,7 +2,7 @@
 
 part of outward
 
-proof fn widening_keeps_order(a: F16, b: F16) {
+proof fn value_orders_f32s_and_f64s(a: F16, b: F16) {
   require not steps.is_nan(a), not steps.is_nan(b)
   claim (a.to_f32() < b.to_f32()) == (steps.value(a) < steps.value(b))
   claim (F64(a.to_f32()) < F64(b.to_f32())) == (steps.value(a) < steps.value(b))
@@ -34,7 +34,7 @@ proof fn neighbours_are_narrowest(x: F64, nearest: F16, lower: F16, upper: F16) 
     steps.rounding_passes_no_half(x, other)
     steps.value_orders_floats(lower, other)
     steps.value_orders_floats(other, upper)
-    if not steps.is_nan(other) { widening_keeps_order(other, nearest) }
+    if not steps.is_nan(other) { value_orders_f32s_and_f64s(other, nearest) }
   }
 }
 
@@ -76,12 +76,12 @@ proof fn a_float_compares_alike(proxy: decimals.Proxy, x: Fraction, half: F16) {
   steps.to_f32_is_value(half)
   if steps.is_scaled(number, steps.value(half)) {
     decimals.a_proxy_compares_alike(proxy, x, steps.value(half))
-    halving_keeps_order(proxy, number, steps.value(half))
+    units_order_a_float_and_a_proxy(proxy, number, steps.value(half))
     a_half_is_its_own_proxy(half)
   }
 }
 
-proof fn halving_keeps_order(proxy: decimals.Proxy, number: F32, units: Int) {
+proof fn units_order_a_float_and_a_proxy(proxy: decimals.Proxy, number: F32, units: Int) {
   require steps.is_scaled(number, units)
   claim if 2 * units < proxy { F64(number) < as_float(proxy) }
   claim if 2 * units > proxy { F64(number) > as_float(proxy) }

@@ -81,18 +81,18 @@ internal proof fn rounding_passes_no_half(x: F64, half: F16) {
   claim if number >= x { value(half) >= value(rounded) }
 
   to_f32_is_value(half)
-  narrowing_keeps_order(x, x)  // Only a NaN isn't at most itself.
+  converting_to_f32_keeps_order(x, x)  // Only a NaN isn't at most itself.
   if not x.is_nan() { a_number_rounds_to_a_number(F32(x)) }
   a_half_rounds_to_itself(half)
-  narrowing_keeps_order(number, x)
-  narrowing_keeps_order(x, number)
+  converting_to_f32_keeps_order(number, x)
+  converting_to_f32_keeps_order(x, number)
   rounding_keeps_order(F32(number), F32(x))
   rounding_keeps_order(F32(x), F32(number))
   rank_orders_values(half, rounded)
   rank_orders_values(rounded, half)
 }
 
-proof fn narrowing_keeps_order(x: F64, y: F64) {
+proof fn converting_to_f32_keeps_order(x: F64, y: F64) {
   claim if x <= y { F32(x) <= F32(y) }
 }
 

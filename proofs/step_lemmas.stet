@@ -38,7 +38,7 @@ internal proof fn value_orders_floats(a: F16, b: F16) {
   to_f32_is_value(a)
   to_f32_is_value(b)
   if is_finite(a) and is_finite(b) {
-    scaling_keeps_order(a.to_f32(), b.to_f32(), value(a), value(b))
+    units_order_floats(a.to_f32(), b.to_f32(), value(a), value(b))
   }
 }
 
@@ -50,7 +50,7 @@ internal proof fn equal_floats_have_equal_bits(a: F16, b: F16) {
   value_orders_floats(b, a)
 }
 
-internal proof fn scaling_keeps_order(a: F32, b: F32, m: Int, n: Int) {
+internal proof fn units_order_floats(a: F32, b: F32, m: Int, n: Int) {
   require is_scaled(a, m), is_scaled(b, n)
   claim (m < n) == (a < b)
 

@@ -90,13 +90,14 @@ fn total_rounded_down(terms: [F32]) -> F32 {
   if terms.has(-F32.infinity()) { return -F32.infinity() }
 
   var total: i128 = 0
-  for term in terms { total += scaled(term) }
-  above = halves.partition_point(x => if x.is_finite() { scaled(x) <= total } else { x < 0.0 })
+  for term in terms { total += in_product_units(term) }
+  above =
+    halves.partition_point(x => if x.is_finite() { in_product_units(x) <= total } else { x < 0.0 })
   halves[above - 1]
 }
 
 // Returns `x` times 2^48, which has to be a whole number.
-fn scaled(x: F32) -> i128 {
+fn in_product_units(x: F32) -> i128 {
   whole = F64(x).floor().to_int() else panic("it's finite")
   part = ((F64(x) - F64(whole)) * F64(1 << 48)).to_int() else panic("it's finite")
   i128(whole) * (1 << 48) + part

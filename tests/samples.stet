@@ -35,7 +35,7 @@ pub fn random_interval(edit rng: random.Rng) -> Interval {
 // A list whose ends have much the same size, so that its terms cancel and its total is often in
 // range. A few lists also have awkward intervals.
 pub fn random_terms(edit rng: random.Rng, count: Int) -> List<Interval> {
-  scale = F64(2).powi(rng.below(40) - 24)
+  size = F64(2).powi(rng.below(40) - 24)
   awkward = if rng.below(4) == 0 { awkward_intervals() } else { [] }
 
   var terms = List<Interval>()
@@ -45,9 +45,9 @@ pub fn random_terms(edit rng: random.Rng, count: Int) -> List<Interval> {
       continue
     }
 
-    term = Interval.from_float((rng.float() * 2.0 - 1.0) * scale)
+    term = Interval.from_float((rng.float() * 2.0 - 1.0) * size)
     terms.push(match rng.below(4) {
-      0 => term.hull(Interval.from_float((rng.float() * 2.0 - 1.0) * scale))
+      0 => term.hull(Interval.from_float((rng.float() * 2.0 - 1.0) * size))
       1 => term
       else => Interval.point(term.lower())
     })
