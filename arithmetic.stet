@@ -136,7 +136,10 @@ pub proof fn no_operation_misses_the_truth(xs: Interval, x: Fraction, ys: Interv
 // F32, so neither rounding can carry a number past one. The exact end is therefore between the
 // rounded end's two neighbours.
 //
-// An end is only NaN if an operand is a lone infinity, as in inf - inf. That side gets no bound.
+// An end can be NaN if an operand is a lone infinity (inf - inf) or a divisor contains zero
+// (0 / 0). The caller then throws this result away, but only afterwards, since a branch around the
+// call would stop a loop from being vectorized. So it still has to be an Interval, whose ends are
+// never NaN, and that side gets no bound.
 inline fn round_outward(lower: F32, upper: F32) -> Interval {
   proved require not (lower > upper)
   claim result.clears(lower, upper)

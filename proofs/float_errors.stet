@@ -105,8 +105,15 @@ pub proof fn a_product_is_covered(a: End, b: End, end: F16) {
   if a.bound is :finite(p) and b.bound is :finite(q) {
     product_error(a.number, p.numerator, b.number, q.numerator, end.to_f32(), steps.value(end))
   } else {
-    product_error(0.0, 0, 0.0, 0, end.to_f32(), steps.value(end))
+    // With an infinite factor, the product is infinite or zero.
+    zero_has_no_error(end.to_f32(), steps.value(end))
   }
+}
+
+// An end that's clear of an F32 zero is on the same side of the exact zero.
+proof fn zero_has_no_error(end: F32, units: Int) {
+  claim if is_scaled(end, units) and end + margin(end) < 0.0 { units <= 0 }
+  claim if is_scaled(end, units) and end - margin(end) > 0.0 { units >= 0 }
 }
 
 proof fn product_error(x: F32, m: Int, y: F32, n: Int, end: F32, units: Int) {
@@ -161,7 +168,8 @@ pub proof fn a_quotient_is_covered(a: End, b: End, end: F16) {
   if a.bound is :finite(p) and b.bound is :finite(q) {
     quotient_error(a.number, p.numerator, b.number, q.numerator, end.to_f32(), steps.value(end))
   } else {
-    product_error(0.0, 0, 0.0, 0, end.to_f32(), steps.value(end))
+    // With an infinite operand, a quotient that isn't NaN is infinite or zero.
+    zero_has_no_error(end.to_f32(), steps.value(end))
   }
 }
 

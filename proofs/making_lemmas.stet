@@ -98,6 +98,7 @@ proof fn a_half_is_its_own_proxy(x: F16) {
   block_is_its_own_proxy(Int(x.bits()) / 4096)
 }
 
+// The prover tries up to 4,096 values at a time. See `block_agrees` in step_lemmas.stet.
 proof fn block_is_its_own_proxy(block: Int) {
   require 0 <= block < 16
   claim every at in 0..4096 { is_its_own_proxy(F16.from_bits(u16(block * 4096 + at))) }

@@ -111,6 +111,7 @@ proof fn margins_round_back(x: F16) {
   block_rounds_back(Int(x.bits()) / 4096)
 }
 
+// The prover tries up to 4,096 values at a time. See `block_agrees` in step_lemmas.stet.
 proof fn block_rounds_back(block: Int) {
   require 0 <= block < 16
   claim every at in 0..4096 { rounds_back(F16.from_bits(u16(block * 4096 + at))) }
@@ -126,6 +127,7 @@ proof fn a_half_rounds_to_itself(x: F16) {
   block_rounds_to_itself(Int(x.bits()) / 4096)
 }
 
+// The prover tries up to 4,096 values at a time. See `block_agrees` in step_lemmas.stet.
 proof fn block_rounds_to_itself(block: Int) {
   require 0 <= block < 16
   claim every at in 0..4096 { rounds_to_itself(F16.from_bits(u16(block * 4096 + at))) }
