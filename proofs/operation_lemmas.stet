@@ -71,19 +71,48 @@ proof fn products_are_inside(
 ) {
   (a, b, c, d) = (xs.low(), xs.high(), ys.low(), ys.high())
 
-  require least <= product_or_zero(a, c) <= greatest, least <= product_or_zero(a, d) <= greatest
-  require least <= product_or_zero(b, c) <= greatest, least <= product_or_zero(b, d) <= greatest
-  require products.clears(least, greatest)
+  require are_corners_between(xs, ys, least, greatest), products.clears(least, greatest)
 
   claim every x: Fraction, y: Fraction {
     if xs.has(x) and ys.has(y) { products.has(x.times(y)) }
   } by {
-    a_corner_is_inside(a, c, least, greatest, products)  // Both lower ends.
-    a_corner_is_inside(a, d, least, greatest, products)  // A lower end and an upper one.
-    a_corner_is_inside(b, c, least, greatest, products)  // An upper end and a lower one.
-    a_corner_is_inside(b, d, least, greatest, products)  // Both upper ends.
+    corners_are_inside(xs, ys, least, greatest, products)
     corners_limit_a_product(a.bound, :finite(x), b.bound, c.bound, :finite(y), d.bound, products)
   }
+}
+
+// A corner is the product of an end of `xs` and an end of `ys`. These are the four, as F32s.
+spec fn are_corners_between(xs: Interval, ys: Interval, least: F32, greatest: F32) -> Bool {
+  (a, b, c, d) = (xs.low(), xs.high(), ys.low(), ys.high())
+  least <= product_or_zero(a, c) <= greatest
+    and least <= product_or_zero(a, d) <= greatest
+    and least <= product_or_zero(b, c) <= greatest
+    and least <= product_or_zero(b, d) <= greatest
+}
+
+// Whether it has all four, without rounding.
+spec fn Interval.spans_the_corners(self, xs: Interval, ys: Interval) -> Bool {
+  (a, b, c, d) = (xs.low().bound, xs.high().bound, ys.low().bound, ys.high().bound)
+  @spans(a.times(c)) and @spans(a.times(d)) and @spans(b.times(c)) and @spans(b.times(d))
+}
+
+proof fn corners_are_inside(
+  xs: Interval,
+  ys: Interval,
+  least: F32,
+  greatest: F32,
+  products: Interval,
+) {
+  (a, b, c, d) = (xs.low(), xs.high(), ys.low(), ys.high())
+
+  require are_corners_between(xs, ys, least, greatest), products.clears(least, greatest)
+
+  claim products.spans_the_corners(xs, ys)
+
+  a_corner_is_inside(a, c, least, greatest, products)  // Both lower ends.
+  a_corner_is_inside(a, d, least, greatest, products)  // A lower end and an upper one.
+  a_corner_is_inside(b, c, least, greatest, products)  // An upper end and a lower one.
+  a_corner_is_inside(b, d, least, greatest, products)  // Both upper ends.
 }
 
 proof fn a_corner_is_inside(a: End, b: End, least: F32, greatest: F32, products: Interval) {

@@ -128,16 +128,12 @@ proof fn products_span_the_corners(xs: Interval, ys: Interval) {
   (a, b, c, d) = (xs.low(), xs.high(), ys.low(), ys.high())
   products = xs.multiply(ys)
 
-  claim products.spans(a.bound.times(c.bound)) and products.spans(a.bound.times(d.bound))
-  claim products.spans(b.bound.times(c.bound)) and products.spans(b.bound.times(d.bound))
+  claim products.spans_the_corners(xs, ys)
 
   (ac, ad, bc, bd) =
     (product_or_zero(a, c), product_or_zero(a, d), product_or_zero(b, c), product_or_zero(b, d))
   least = lesser(lesser(ac, ad), lesser(bc, bd))
   greatest = greater(greater(ac, ad), greater(bc, bd))
   prove products.clears(least, greatest)
-  a_corner_is_inside(a, c, least, greatest, products)
-  a_corner_is_inside(a, d, least, greatest, products)
-  a_corner_is_inside(b, c, least, greatest, products)
-  a_corner_is_inside(b, d, least, greatest, products)
+  corners_are_inside(xs, ys, least, greatest, products)
 }
