@@ -75,7 +75,7 @@ pub proof fn order_never_changes_an_answer(
   require x.is_answer_for(terms), y.is_answer_for(reordered), is_permutation(terms, reordered)
   claim x == y
 
-  order_keeps_the_reach(terms, reordered)
+  order_keeps_the_reach(terms, reordered)  // Adding whole numbers is the same in any order.
   if terms.any(term => term.has_overflowed()) { return }
 
   // Each has all of the other's totals, so each is inside the other.

@@ -74,7 +74,7 @@ proof fn a_summary_shares_a_proxy(proxy: Proxy, total: Int, rest: Int, units: In
 
   claim is_proxy_for(proxy, scientific(units, exponent))
 
-  unfold is_summary(total, rest, units, power)
+  unfold is_summary(total, rest, units, power)  // It's opaque, and both cases use it.
   if power <= 0 {
     power_of_sum(10, -power, places + 1)
     finer_places_change_nothing(proxy, total, rest, units, ten_to(-power))
@@ -153,7 +153,7 @@ proof fn is_too_large(units: Int, n: Int, exponent: Int) {
 
   claim x.numerator >= too_large * x.denominator
 
-  the_table_has_powers(whole_digits)
+  the_table_has_powers(whole_digits)  // `too_large` is 10^`whole_digits`.
   power_grows_with_exponent(10, whole_digits, n + exponent)
 }
 

@@ -6,9 +6,9 @@ proof fn finiteness_of_three_agrees(a: F16, b: F16, c: F16) {
   claim [a, b, c].all(x => x.to_f32().is_finite())
     == (steps.is_finite(a) and steps.is_finite(b) and steps.is_finite(c))
 
-  steps.finiteness_agrees(a)
-  steps.finiteness_agrees(b)
-  steps.finiteness_agrees(c)
+  steps.finiteness_agrees(a)  // The answer.
+  steps.finiteness_agrees(b)  // The lower end.
+  steps.finiteness_agrees(c)  // The upper end.
 }
 
 proof fn an_end_is_furthest(xs: Interval, answer: Int, distance: Int) {

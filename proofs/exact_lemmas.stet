@@ -74,7 +74,7 @@ internal proof fn ends_limit_a_product(a: Bound, x: Bound, b: Bound, factor: Bou
 
   times_keeps_order(a, x, factor)
   times_keeps_order(x, b, factor)
-  order_is_transitive(limit, first, middle)
+  order_is_transitive(limit, first, middle)  // A lower limit, where `first` is the least product.
 }
 
 internal proof fn squaring_keeps_order(a: Bound, b: Bound) {

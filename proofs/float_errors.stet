@@ -100,8 +100,8 @@ pub proof fn a_product_is_covered(a: End, b: End, end: F16) {
   steps.to_f32_is_value(end)
   signs_agree(a)
   signs_agree(b)
-  unfold is_clear_below(end, product_or_zero(a, b))
-  unfold is_clear_above(end, product_or_zero(a, b))
+  unfold is_clear_below(end, product_or_zero(a, b))  // The lemmas below go by the margin.
+  unfold is_clear_above(end, product_or_zero(a, b))  // The other side.
   if a.bound is :finite(p) and b.bound is :finite(q) {
     product_error(a.number, p.numerator, b.number, q.numerator, end.to_f32(), steps.value(end))
   } else {

@@ -183,6 +183,8 @@ proof fn a_square_is_inside(a: End, x: Fraction, b: End, squares: Interval) {
 
   a_squared_end_is_covered(a, squares.lower())
   exact.squaring_keeps_order(a.bound, :finite(x))  // a * a <= x * x
+
+  // The lower end is at most a * a, and so at most x * x.
   exact.order_is_transitive(bound_of(squares.lower()), a.bound.times(a.bound), :finite(x.times(x)))
 
   a_squared_end_is_covered(b, squares.upper())
@@ -327,7 +329,7 @@ proof fn a_quotient_is_inside(
 
   (lower, upper) = (quotients.lower(), quotients.upper())
   exact.order_is_transitive(near.bound, :finite(y), exact.zero())
-  exact.order_is_transitive(:finite(y), far.bound, exact.zero())
+  exact.order_is_transitive(:finite(y), far.bound, exact.zero())  // `far` is positive, as y is.
 
   float_errors.a_quotient_is_covered(low, near, lower)
   float_errors.a_quotient_is_covered(low, far, lower)

@@ -14,7 +14,7 @@ proof fn a_scaled_end_compares_alike(end: F16, k: Int, half: F16) {
   claim (half.to_f32() <= low.to_f32()) == bound_of(half).at_most(bound_of(end).scaled(k))
   claim (high.to_f32() <= half.to_f32()) == bound_of(end).scaled(k).at_most(bound_of(half))
 
-  steps.value_orders_floats(end, half)
+  steps.value_orders_floats(end, half)  // Neither has a NaN's bits.
   steps.scaling_rounds_outward(end, k, half)
   steps.value_orders_floats(low, half)
   steps.value_orders_floats(half, high)
@@ -98,7 +98,7 @@ proof fn scaled_members_are_inside(xs: Interval, k: Int, scaled: Interval) {
 
     // The upper end is the mirror image.
     scaling_keeps_bounds_in_order(member, b, k)
-    prove b.scaled(k).at_most(bound_of(scaled.upper()))
+    prove b.scaled(k).at_most(bound_of(scaled.upper()))  // It was rounded up.
   }
 }
 

@@ -97,7 +97,7 @@ proof fn a_rank_is_rounded_down(significand: i32, exponent: i32, half: i32) {
   // The target is from rank `n` up to the next, unless it's out of range.
   prove n == -infinity_rank or (value_at(n) << 50) <= target by bits
   prove n == infinity_rank - 1 or (value_at(n + 1) << 50) > target by bits  // The other side.
-  values_rise_with_ranks(half, n + 1)
+  values_rise_with_ranks(half, n + 1)  // So any rank above `n` is past the target.
 }
 
 proof fn wider_shifts_compare_alike(m: Int, n: Int, k: Int) {
@@ -118,7 +118,7 @@ internal proof fn a_zero_shift_changes_nothing(x: F16) {
   require not x.to_f32().is_nan(), x.bits() != ieee.negative_zero_bits
   claim scaled_down(x, 0) == x and scaled_up(x, 0) == x
 
-  to_f32_is_value(x)
+  to_f32_is_value(x)  // Its bits aren't a NaN's.
   scaling_rounds_outward(x, 0, x)
   low = scaled_down(x, 0)
   scaling_rounds_outward(x, 0, low)
@@ -134,7 +134,7 @@ proof fn an_unshifted_excess_orders_values(half: F16, x: F16) {
   claim (excess(half, x, 0) <= 0) == (value(half) <= value(x))
   claim (excess(half, x, 0) >= 0) == (value(half) >= value(x))
 
-  rank_orders_values(half, x)
+  rank_orders_values(half, x)  // An infinity's excess goes by rank.
   rank_orders_values(x, half)  // The other way around.
 }
 
