@@ -1,5 +1,5 @@
 import random
-import ./tests/helpers { inf, number, span, tiny }
+import ./tests/helpers { exactly, inf, number, span, tiny }
 import ./tests/samples { awkward_intervals, random_interval }
 
 test "an interval made from one half float contains exactly that value" {
@@ -29,14 +29,14 @@ test "ends that are NaN or out of order are refused" {
 
 test "the two zeros are the same end" {
   expect span(0.0, -0.0) == span(-0.0, 0.0)
-  expect Interval.point(F16.from_bits(0x8000)) == span(0.0, 0.0)
+  expect Interval.point(F16.from_bits(0x8000)) == exactly(0.0)
 }
 
 test "a float gets the half floats on each side of it, unless it is one" {
   for bits in 0..0x7c00 {
     (low, high) = (number(F16.from_bits(u16(bits))), number(F16.from_bits(u16(bits + 1))))
-    expect Interval.from_float(low) == span(low, low)
-    expect Interval.from_float(-low) == span(-low, -low)
+    expect Interval.from_float(low) == exactly(low)
+    expect Interval.from_float(-low) == exactly(-low)
     for x in [low.nextafter(inf), min((low + high) / 2.0, 65_520.0), high.nextafter(0.0)] {
       expect Interval.from_float(x) == span(low, high)
       expect Interval.from_float(-x) == span(-high, -low)
@@ -47,7 +47,7 @@ test "a float gets the half floats on each side of it, unless it is one" {
 expect Interval.from_float(F32(0.1)) == span(0.0999755859375, 0.10003662109375)
 expect Interval.from_float(1e300) == span(65_504.0, inf)
 expect Interval.from_float(-1e-300) == span(-tiny, 0.0)
-expect Interval.from_float(inf) == span(inf, inf)
+expect Interval.from_float(inf) == exactly(inf)
 expect Interval.from_float(F64.nan()) fails :not_a_number
 
 expect span(1.0, 2.0).hull(span(4.0, inf)) == span(1.0, inf)
@@ -102,7 +102,7 @@ fn count_tinies(x: F64) -> Int { (x / tiny).to_int() else panic("it's a finite h
 expect "{span(-100.0, 0.0)}" == "[-100, 0]"
 expect "{span(tiny, 1.5)}" == "[0.000000059604644775390625, 1.5]"
 expect "{Interval.whole()}" == "[-Infinity, Infinity]"
-expect "{span(inf, inf)}" == "[Infinity, Infinity]"
+expect "{exactly(inf)}" == "[Infinity, Infinity]"
 expect "{Interval.parse("-70000")}" == "[-Infinity, -65504]"
 expect "{Interval.parse("-0")}" == "[0, 0]"
 expect "{Interval.parse("-0.1")}" == "[-0.10003662109375, -0.0999755859375]"

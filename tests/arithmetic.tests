@@ -1,36 +1,36 @@
 import half { F16 }
 import outward { Interval }
 import random
-import ./helpers { inf, number, span, tiny }
+import ./helpers { exactly, inf, number, span, tiny }
 import ./plain
 import ./samples { awkward_intervals, ends, random_interval }
 
 // Each end moves one step, even if the result was exact.
 expect span(1.0, 2.0).add(span(3.0, 4.0)) == span(3.998046875, 6.00390625)
 expect span(1.0, 2.0).subtract(span(3.0, 4.0)) == span(-3.001953125, -0.99951171875)
-expect span(1.0, 1.0).subtract(span(1.0, 1.0)) == span(-tiny, tiny)
+expect exactly(1.0).subtract(exactly(1.0)) == span(-tiny, tiny)
 
 // A result that overflows keeps a finite end.
-expect span(65_504.0, 65_504.0).add(span(65_504.0, 65_504.0)) == span(65_504.0, inf)
-expect span(-65_504.0, -65_504.0).subtract(span(100.0, 100.0)) == span(-inf, -65_504.0)
+expect exactly(65_504.0).add(exactly(65_504.0)) == span(65_504.0, inf)
+expect exactly(-65_504.0).subtract(exactly(100.0)) == span(-inf, -65_504.0)
 
 expect span(-2.0, 3.0).multiply(span(-5.0, 1.0)) == span(-15.0078125, 10.0078125)
-expect span(tiny, tiny).multiply(span(tiny, tiny)) == span(-tiny, tiny)
-expect span(0.0, 0.0).multiply(Interval.whole()) == span(-tiny, tiny)
+expect exactly(tiny).multiply(exactly(tiny)) == span(-tiny, tiny)
+expect exactly(0.0).multiply(Interval.whole()) == span(-tiny, tiny)
 expect span(0.0, 1.0).multiply(span(1.0, inf)) == span(-tiny, inf)
 
 expect span(3.0, 6.0).divide(span(-2.0, -1.0)) == span(-6.00390625, -1.4990234375)
 expect span(1.0, inf).divide(span(1.0, inf)) == span(-tiny, inf)
-expect span(1.0, 1.0).divide(span(tiny, tiny)) == span(65_504.0, inf)
+expect exactly(1.0).divide(exactly(tiny)) == span(65_504.0, inf)
 
 test "dividing by an interval that contains zero gives the whole line" {
-  divisor = each(span(-1.0, 1.0), span(0.0, 1.0), span(-1.0, -0.0), span(0.0, 0.0))
-  expect each(span(1.0, 2.0), span(0.0, 0.0)).divide(divisor) == Interval.whole()
+  divisor = each(span(-1.0, 1.0), span(0.0, 1.0), span(-1.0, -0.0), exactly(0.0))
+  expect each(span(1.0, 2.0), exactly(0.0)).divide(divisor) == Interval.whole()
 }
 
 expect span(-3.0, 2.0).square() == span(-tiny, 9.0078125)
 expect span(-3.0, -2.0).square() == span(3.998046875, 9.0078125)
-expect span(256.0, 256.0).square() == span(65_504.0, inf)
+expect exactly(256.0).square() == span(65_504.0, inf)
 
 expect span(4.0, 9.0).sqrt() == span(1.9990234375, 3.001953125)
 expect span(-4.0, 9.0).sqrt() == span(-tiny, 3.001953125)
@@ -40,10 +40,6 @@ expect span(-4.0, -tiny).sqrt() fails :no_real_root
 
 expect Interval.parse("1000").subtract(Interval.parse("1000.4")).sqrt()
   == span(-tiny, 0.0002443790435791015625)
-
-expect span(inf, inf).subtract(span(inf, inf)) == Interval.whole()
-expect span(inf, inf).add(span(-inf, -inf)) == Interval.whole()
-expect span(inf, inf).divide(span(inf, inf)) == Interval.whole()
 
 test "a low-pass filter is still narrow after 1,000 steps" {
   reading = Interval.parse("2.49").hull(Interval.parse("2.51"))
@@ -77,7 +73,7 @@ test "random intervals" (seed: u64) {
 test "every half float as a point" {
   for bits in 0..=0xffff {
     x = number(F16.from_bits(u16(bits)))
-    if not x.is_nan() { check_one(span(x, x)) }
+    if not x.is_nan() { check_one(exactly(x)) }
   }
 }
 

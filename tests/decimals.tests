@@ -1,6 +1,6 @@
 import half { F16 }
 import outward { Interval }
-import ./helpers { inf, number, span, tiny }
+import ./helpers { exactly, inf, number, span, tiny }
 
 expect Interval.parse("0.1") == span(0.0999755859375, 0.10003662109375)
 expect Interval.parse("-2049") == span(-2050.0, -2048.0)
@@ -8,12 +8,12 @@ expect Interval.parse("1.00000000000000000001") == span(1.0, 1.0009765625)
 
 test "there are many ways to write one number" {
   text = each("0.5", ".5", "+0.50", "000.5", "5e-1", "5.E-01", "0.005e+2", "500000000000e-12")
-  expect Interval.parse(text) == span(0.5, 0.5)
+  expect Interval.parse(text) == exactly(0.5)
 }
 
 test "zero is zero, whatever its sign and exponent" {
   text = each("0", "-0", "0.", "-.000", "0e99999999999999999999999")
-  expect Interval.parse(text) == span(0.0, 0.0)
+  expect Interval.parse(text) == exactly(0.0)
 }
 
 test "a number that's too large or too small for a half float is still enclosed" {
@@ -28,8 +28,8 @@ test "a number that's too large or too small for a half float is still enclosed"
 
 test "an exponent can make up for a long run of zeros" {
   zeros = "0".repeat(10_000)
-  expect Interval.parse("3{zeros}e-10000") == span(3.0, 3.0)
-  expect Interval.parse("0.{zeros}3e10001") == span(3.0, 3.0)
+  expect Interval.parse("3{zeros}e-10000") == exactly(3.0)
+  expect Interval.parse("0.{zeros}3e10001") == exactly(3.0)
 }
 
 test "other text is refused" {
@@ -80,7 +80,7 @@ test "every half float is told apart from the decimals just beside it" {
     [below, x, above] = [bits - 1, bits, bits + 1].map(n => number(F16.from_bits(u16(n))))
       else panic("three numbers were mapped")
     digits = x.to_fixed(30)
-    expect Interval.parse(digits) == span(x, x)
+    expect Interval.parse(digits) == exactly(x)
     expect Interval.parse("{digits}1") == span(x, above)
     expect Interval.parse("-{digits}1") == span(-above, -x)
     expect Interval.parse(just_below(digits)) == span(below, x)
@@ -104,7 +104,7 @@ type Volts = Decimal(3)
 type Finest = Decimal(18)
 
 expect Interval.from_decimal(Volts(3.3)) == span(3.298828125, 3.30078125)
-expect Interval.from_decimal(Volts(-0.125)) == span(-0.125, -0.125)
+expect Interval.from_decimal(Volts(-0.125)) == exactly(-0.125)
 expect Interval.from_decimal(Finest(1.000000000000000001)) == span(1.0, 1.0009765625)
 expect Interval.from_decimal(Whole.units(Int.min_value())) == span(-inf, -65_504.0)
 

@@ -15,6 +15,10 @@ test "an operation on a lone infinity gives the whole line" {
   expect x.square() == whole
 }
 
+expect exactly(inf).subtract(exactly(inf)) == Interval.whole()
+expect exactly(inf).add(exactly(-inf)) == Interval.whole()
+expect exactly(inf).divide(exactly(inf)) == Interval.whole()
+
 expect exactly(inf).sqrt() == Interval.whole()
 expect exactly(-inf).sqrt() fails :no_real_root
 
@@ -33,8 +37,6 @@ test "an interval with one infinite end keeps its other bound" {
   expect Interval.parse("1000").divide(x) == span(-tiny, 0.0152740478515625)
   expect x.sqrt() == span(255.75, inf)
 }
-
-expect Interval.parse("0").multiply(Interval.whole()) == span(-tiny, tiny)
 
 test "a float that's too large keeps a bound, unless it's already infinite" {
   half = Interval.parse("0.5")
