@@ -1,10 +1,9 @@
 import random
 import ./tests/helpers { exactly, inf, number, span, tiny }
-import ./tests/samples { awkward_intervals, random_interval }
+import ./tests/samples { awkward_intervals, every_half, halves_from_zero, random_interval }
 
 test "an interval made from one half float contains exactly that value" {
-  for bits in 0..=0xffff {
-    x = F16.from_bits(u16(bits))
+  for x in every_half() {
     if number(x).is_nan() {
       expect Interval.point(x) fails :not_a_number
       continue
@@ -33,8 +32,9 @@ test "the two zeros are the same end" {
 }
 
 test "a float gets the half floats on each side of it, unless it is one" {
-  for bits in 0..0x7c00 {
-    (low, high) = (number(F16.from_bits(u16(bits))), number(F16.from_bits(u16(bits + 1))))
+  numbers = halves_from_zero().map(number)
+  for at in 0..numbers.size - 1 {
+    (low, high) = (numbers[at], numbers[at + 1])
     expect Interval.from_float(low) == exactly(low)
     expect Interval.from_float(-low) == exactly(-low)
     for x in [low.nextafter(inf), min((low + high) / 2.0, 65_520.0), high.nextafter(0.0)] {
@@ -108,9 +108,8 @@ expect "{Interval.parse("-0")}" == "[0, 0]"
 expect "{Interval.parse("-0.1")}" == "[-0.10003662109375, -0.0999755859375]"
 
 test "every half float prints exactly, with no zero left over" {
-  for bits in 0..=0xffff {
-    x = F16.from_bits(u16(bits))
-    if not number(x).is_finite() or bits == 0x8000 { continue }
+  for x in every_half() {
+    if not number(x).is_finite() or x.bits() == 0x8000 { continue }
 
     digits = exact_text(x)
     expect Interval.parse(digits) == Interval.point(x)

@@ -1,3 +1,5 @@
+import ./tests/samples { every_half }
+
 fn stepped_up(bits: u16) -> u16 { up(F16.from_bits(bits)).bits() }
 fn stepped_down(bits: u16) -> u16 { down(F16.from_bits(bits)).bits() }
 
@@ -27,11 +29,10 @@ test stepped_down {
 
 test "every half float steps to its neighbour in a sorted list of them all" {
   var numbers = List<F16>()
-  for bits in 0..=0xffff {
-    x = F16.from_bits(u16(bits))
+  for x in every_half() {
     if x.to_f32().is_nan() {
       expect up(x) == x and down(x) == x
-    } else if bits != 0x8000 {  // The table above has the negative zero.
+    } else if x.bits() != 0x8000 {  // The table above has the negative zero.
       numbers.push(x)
     }
   }

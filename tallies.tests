@@ -1,6 +1,7 @@
+import ./tests/samples { every_half }
+
 test "every half float is a whole number of units" {
-  for bits in 0..=0xffff {
-    x = F16.from_bits(u16(bits))
+  for x in every_half() {
     if x.to_f32().is_finite() { expect F64(units(x)) == F64(x.to_f32()) * F64(1 << 24) }
   }
 }

@@ -4,6 +4,7 @@
 import half { F16 }
 import outward { Interval }
 import parallel
+import ../tests/samples { every_half }
 
 // F64 arithmetic on two half floats is exact, apart from division, which is multiplied through.
 simd fn count_misses(x: Interval, ys: [Interval]) -> Int {
@@ -26,8 +27,7 @@ simd fn count_misses(x: Interval, ys: [Interval]) -> Int {
 inline fn number(x: F16) -> F64 { F64(x.to_f32()) }
 
 fn main() -> u8 {
-  halves = List.filled_by(0x10000, bits => F16.from_bits(u16(bits)))
-  points = halves.filter(x => x.to_f32().is_finite()).map(x => Interval.point(x))
+  points = every_half().filter(x => x.to_f32().is_finite()).map(x => Interval.point(x))
   misses = parallel.map(points, x => count_misses(x, points)).sum()
   Console.print("{misses} of {points.size * points.size} pairs missed an exact result")
   if misses == 0 { 0 } else { 1 }

@@ -1,9 +1,8 @@
-import half { F16 }
 import outward { Interval }
 import random
 import ./helpers { exactly, inf, number, span, tiny }
 import ./plain
-import ./samples { awkward_intervals, ends, random_interval }
+import ./samples { awkward_intervals, ends, every_point, random_interval }
 
 // Each end moves one step, even if the result was exact.
 expect span(1.0, 2.0).add(span(3.0, 4.0)) == span(3.998046875, 6.00390625)
@@ -71,10 +70,7 @@ test "random intervals" (seed: u64) {
 }
 
 test "every half float as a point" {
-  for bits in 0..=0xffff {
-    x = number(F16.from_bits(u16(bits)))
-    if not x.is_nan() { check_one(exactly(x)) }
-  }
+  for x in every_point() { check_one(x) }
 }
 
 fn check_one(x: Interval) {

@@ -1,6 +1,6 @@
-import half { F16 }
 import outward { Interval }
 import ./helpers { exactly, inf, number, span, tiny }
+import ./samples { halves_from_zero }
 
 expect Interval.parse("0.1") == span(0.0999755859375, 0.10003662109375)
 expect Interval.parse("-2049") == span(-2050.0, -2048.0)
@@ -76,9 +76,9 @@ test "a short text is accepted exactly when it's a decimal" {
 }
 
 test "every half float is told apart from the decimals just beside it" {
-  for bits in 1..0x7c00 {
-    [below, x, above] = [bits - 1, bits, bits + 1].map(n => number(F16.from_bits(u16(n))))
-      else panic("three numbers were mapped")
+  numbers = halves_from_zero().map(number)
+  for at in 1..numbers.size - 1 {
+    (below, x, above) = (numbers[at - 1], numbers[at], numbers[at + 1])
     digits = x.to_fixed(30)
     expect Interval.parse(digits) == exactly(x)
     expect Interval.parse("{digits}1") == span(x, above)

@@ -1,4 +1,5 @@
-// A slow, plain version of the operations, written from the spec. It calls none of the package.
+// A slow, plain version of the operations, written from the spec. It calls none of the package,
+// and keeps its own numbers and its own list of half floats, so that no slip can change both.
 
 import half { F16 }
 
@@ -11,8 +12,11 @@ fn is_lone_infinity(x: Ends) -> Bool { x.lower == x.upper and not x.lower.is_fin
 pub fn add(x: Ends, y: Ends) -> Ends { combined(x, y, (a, b) => a + b) }
 pub fn subtract(x: Ends, y: Ends) -> Ends { combined(x, y, (a, b) => a - b) }
 
-pub fn multiply(x: Ends, y: Ends) -> Ends {
-  combined(x, y, (a, b) => if a == 0.0 or b == 0.0 { 0.0 } else { a * b })
+pub fn multiply(x: Ends, y: Ends) -> Ends { combined(x, y, product) }
+
+// Zero times an infinite end is zero, since that end stands for real numbers.
+fn product(a: F32, b: F32) -> F32 {
+  if a == 0.0 or b == 0.0 { 0.0 } else { a * b }
 }
 
 pub fn divide(x: Ends, y: Ends) -> Ends {
@@ -73,7 +77,7 @@ pub fn dot(xs: [Ends], ys: [Ends]) -> Ends {
 
   var least = List<F32>(), greatest = List<F32>()
   for at, x in xs {
-    products = at_corners(x, ys[at], (a, b) => if a == 0.0 or b == 0.0 { 0.0 } else { a * b })
+    products = at_corners(x, ys[at], product)
     least.push(products.sorted()[0])
     greatest.push(products.sorted()[3])
   }

@@ -1,9 +1,20 @@
-// Intervals for the tests and for vector_loops.stet to try.
+// Half floats and intervals to try, for the tests and for the programs here and in slow/.
 
 import half { F16 }
 import outward { Interval }
 import random
 import ./plain { Ends }
+
+// Every bit pattern, so the NaNs and both zeros are among them.
+pub fn every_half() -> List<F16> { List.filled_by(0x10000, bits => F16.from_bits(u16(bits))) }
+
+// Every half float from zero to infinity, in order.
+pub fn halves_from_zero() -> List<F16> { every_half()[..=0x7c00] }
+
+// The point of each half float but the NaNs.
+pub fn every_point() -> List<Interval> {
+  every_half().filter(x => not x.to_f32().is_nan()).map(x => Interval.point(x))
+}
 
 // Every interval whose ends are zero, infinite, or at an edge of the subnormals or of overflow.
 pub fn awkward_intervals() -> List<Interval> {

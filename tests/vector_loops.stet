@@ -1,11 +1,10 @@
 // Runs each operation in a loop over lists, and compares its answers with the plain version's.
 // Tests aren't optimized, so test/vector_loops.sh builds this to reach the vector instructions.
 
-import half { F16 }
 import outward { Interval }
 import random
 import ./plain { Ends }
-import ./samples { awkward_intervals, ends, random_interval }
+import ./samples { awkward_intervals, ends, every_point, random_interval }
 
 type Operands { x: Interval, y: Interval }
 
@@ -57,9 +56,7 @@ fn is_right(
 // Each end is scaled by itself, so the points cover every end. Beyond 2^40 either way, every finite
 // end but zero is out of range.
 fn is_scaling_right() -> Bool {
-  halves = List.filled_by(0x10000, bits => F16.from_bits(u16(bits)))
-  points = halves.filter(x => not x.to_f32().is_nan()).map(x => Interval.point(x))
-  operands = (points + awkward_intervals()).map(x => Operands { x, y: x })
+  operands = (every_point() + awkward_intervals()).map(x => Operands { x, y: x })
   for k in -45..=45 {
     is_right_for_k = is_right(
       "scaling by 2^{k}",
