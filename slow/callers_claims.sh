@@ -1,6 +1,10 @@
 #!/bin/sh
 # Checks that a user's claims can rely on the package's. A user's release proves those again, without
 # proofs/found, and its searches don't go just as the package's own do.
+#
+# The small programs repeat functions of every_claim.stet on purpose. A release proves only the
+# lemmas that its own claims need, so a proof can pass in the large program and fail in a small one.
+# The small ones are also run, and every_claim.stet prints nothing.
 set -u
 
 status=0

@@ -1,4 +1,6 @@
 // A user's program whose claims repeat the promise of a dot product.
+//
+// every_claim.stet has the same function. slow/callers_claims.sh says why both are needed.
 
 import outward { Interval }
 

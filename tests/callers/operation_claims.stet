@@ -1,4 +1,6 @@
 // A user's program whose claims rely on those of multiply, divide and square.
+//
+// every_claim.stet has the same functions. slow/callers_claims.sh says why both are needed.
 
 import outward { Interval }
 import outward/exact { Fraction }

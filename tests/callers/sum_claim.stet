@@ -1,4 +1,6 @@
 // A user's program whose claim repeats the promise of a sum.
+//
+// every_claim.stet has the same function. slow/callers_claims.sh says why both are needed.
 
 import outward { Interval }
 
