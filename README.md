@@ -1,10 +1,16 @@
 # outward
-Interval arithmetic on half floats, as a Stet package. Run a formula on intervals, and the exact real result is inside the one that comes back. Its width tells you how far a half-precision answer can be trusted.
+This Stet package tells you how far an answer in half precision can be trusted. It's for numerical code that runs on half floats (16-bit floats), such as a filter on a small device or a layer of a quantized model. You run your formula on intervals in place of numbers, and the exact real result is inside the interval that comes back.
 
-Each of the six operations computes in single precision, rounds the ends to half floats, and then moves the lower end one step down and the upper end one step up. A sum, a dot product or a model layer is worked out exactly, and rounded just once.
+## Running a formula
+Make a program, and add the package to it.
 
-## Using it
-Add the package with `stet add PATH/TO/outward local/outward`.
+```sh
+stet new length tool empty
+cd length
+stet add PATH/TO/outward local/outward
+```
+
+Put this in src/main.stet, and run it with `stet run`. It finds the length of (0.3, 0.4), and each comment shows what its line prints.
 
 ```stet
 import local/outward { Interval }
@@ -21,7 +27,12 @@ fn main() {
 }
 ```
 
-demo/main.stet follows a filter for a thousand steps, and compares two formulas for one number. Build it with `stet build demo/main.stet -o tmp/demo`, and run `tmp/demo`.
+For a longer example, run `stet run demo/main.stet` in the package's own folder. It follows a filter for a thousand readings, and compares two formulas for one number.
+
+## Intervals
+An interval has a lower end and an upper end, which are half floats. Its *members* are the real numbers from one end to the other. An infinite end means that there's no bound on that side, and the *whole line* has no bound on either.
+
+A *step* goes from one half float to the next. The *six operations* are add, subtract, multiply, divide, square and square root. Each computes in single precision, rounds the ends to half floats, and then moves the lower end one step down and the upper end one step up.
 
 | To make an interval | It contains |
 |-|-|
@@ -33,24 +44,28 @@ demo/main.stet follows a filter for a thousand steps, and compares two formulas 
 | `Interval.whole()` | Every number |
 | `x.hull(y)` | Both intervals, and whatever is between them |
 
-Each is the narrowest interval that does so. A NaN, reversed ends or text that isn't a decimal fails with an `outward.Problem`.
+Each gives the narrowest interval that it can, so a finite number above the largest half float gets [65504, Infinity]. A NaN, reversed ends or text that isn't a decimal fails with an `outward.Problem`.
 
-| To use one | |
+| To use one | It gives |
 |-|-|
-| `x.add(y)`, `x.subtract(y)`, `x.multiply(y)` | A result that overflows gets an infinite end |
-| `x.divide(y)` | The whole line, if `y` contains zero |
-| `x.square()` | Never wider than `x.multiply(x)`, and often narrower when `x` has members on both sides of zero |
-| `x.sqrt()` | Leaves out negative members, and fails if they all are |
+| `x.add(y)`, `x.subtract(y)`, `x.multiply(y)` | The sum, difference or product, with an infinite end if it overflows |
+| `x.divide(y)` | The quotient, or the whole line if `y` contains zero |
+| `x.square()` | The square, which is never wider than `x.multiply(x)`, and often narrower when `x` has members on both sides of zero |
+| `x.sqrt()` | The roots of the members that aren't negative. It fails if they all are |
 | `x.scale_by_power_of_two(k)` | `x` times 2^k, for any whole number `k`, with no step at either end |
 | `x.lower()`, `x.upper()` | The ends, as `half.F16` |
-| `x.width()`, `x.midpoint()` | Exact, as F64 |
-| `x.contains(number)`, `x == y`, `"{x}"` | An interval prints every digit of its ends |
+| `x.width()`, `x.midpoint()` | The exact width or middle, as an F64 |
+| `x.contains(number)`, `x == y` | Whether the number is inside, or whether the ends are the same |
+| `"{x}"` | Every digit of both ends |
 
-To step a half float yourself, `import local/outward/steps`, and call `steps.up(h)` or `steps.down(h)`.
+To step a half float yourself, `import local/outward/steps`, and call `steps.up(h)` or `steps.down(h)`. Both leave a NaN as it is.
 
-An interval doesn't know where it came from, so `x.subtract(x)` is about twice as wide as `x`. A formula that uses a value several times may get a wider interval than its real error.
+## What to watch for
+**An interval doesn't know where it came from,** so `x.subtract(x)` is about twice as wide as `x`. A formula that uses a value several times may get a wider interval than its real error.
 
-**An input that has already overflowed gives the whole line.** `point` and `from_float` turn an infinity into a *lone infinity*, `[Infinity, Infinity]` or `[-Infinity, -Infinity]`. Nothing can tell what that number was, so if any operand of the six operations is one, the result is the whole line, even where the other operand is zero. The one exception is the root of `[-Infinity, -Infinity]`, which fails. Scaling, ReLU and `hull` treat its ends like any other infinite end. So a hull can miss the overflowed number: 70,000 that has overflowed and is scaled by 2^-10 stands for about 68, but its hull with [100, 200] is [100, Infinity]. An interval with just one infinite end, such as the `[65504, Infinity]` that `parse("70000")` gives, isn't a lone infinity, and keeps its other bound.
+**An input that has already overflowed gives the whole line.** `point` and `from_float` turn an infinity into a *lone infinity*, which is [Infinity, Infinity] or [-Infinity, -Infinity], and has no members. Nothing can tell what that number was, so if any operand of the six operations is one, the result is the whole line, even where the other operand is zero. The one exception is the root of [-Infinity, -Infinity], which fails. An interval with just one infinite end, such as the [65504, Infinity] that `parse("70000")` gives, isn't a lone infinity, and keeps its other bound.
+
+**A hull can miss a number that has overflowed.** Scaling, ReLU and `hull` treat a lone infinity's ends like any others. If 70,000 has overflowed and is then scaled by 2^-10, it's still a lone infinity, though it stands for about 68. Its hull with [100, 200] is [100, Infinity], which misses that.
 
 **A root may not exist,** so a narrow result can mislead you. `sqrt` leaves out negative members without saying so, and the root of 1 - 1.0001 comes back as about [0, 0.00024]. If that matters, look at `x.lower()` first.
 
@@ -74,14 +89,14 @@ fn main() {
 Zero and infinite ends stay as they are. Any other end is scaled exactly, unless it overflows or loses bits among the subnormals (below 2^-14). Then it's rounded outward, and scaling back doesn't undo that. So 60,000 scaled by 2^1 is [65504, Infinity], and 2^-24 scaled by 2^-1 is [0, 2^-24].
 
 ## Bounding a model
-A loop of `add` costs a step for every term, so 1,024 ones come to [713.5, 1507]. `Interval.sum` gives [1024, 1024].
+A loop of `add` costs a step for every term, so 1,024 ones come to [713.5, 1507]. `Interval.sum` gives [1024, 1024], because a sum, a dot product or a layer is worked out exactly and rounded just once.
 
 | Call | It gives |
 |-|-|
 | `Interval.sum(terms)` | The narrowest interval that contains every sum of members |
 | `Interval.dot(xs, ys)` | The same, for a dot product |
 | `Interval.layer(rows, biases, inputs)` | The same, for each row's bias plus its dot product with the inputs |
-| `x.relu()` | `x` with each negative end made zero |
+| `x.relu()` | `x` with each negative end made zero, and no step |
 | `x.error_bound(answer)` | The exact greatest distance from a `half.F16` to any member, as an F64. It's infinite unless the answer and both ends are finite |
 
 Lists may have any length, and only the final result can overflow. Lengths that don't match fail with `:mismatched_lengths`. A sum, a dot product or an output that uses a lone infinity is the whole line.
@@ -124,10 +139,8 @@ An interval takes four bytes, and nothing in a calculation allocates but a layer
 
 On a layer of 4,096 rows by 4,096 inputs, bench/layer.stet measured about 0.2 s, where a loop of `multiply` and `add` along each row took 0.6 s. With infinite ends scattered through half of the entries, the layer took 0.4 s.
 
-## What's proved, and what isn't
-A *member* is a real number in an interval. A *lone infinity*, `[Infinity, Infinity]` or its negative, has no members.
-
-**Proved**
+## What's proved
+The compiler proves these rules for every input, within the limits at the end of this section.
 
 Making an interval:
 - Every interval's lower end is at most its upper end, and neither is NaN. `==` is true exactly when the ends are the same numbers.
@@ -154,19 +167,24 @@ Stepping a half float:
 
 Nothing in the package panics, and none of these rules depends on a check at run time.
 
-The claims are in outward.stet, layers.stet, terms.stet and steps.stet. They're written in the unrounded arithmetic of exact.stet, and proofs/ has their lemmas. Your own claims can rely on them, and tests/callers/every_claim.stet shows how to state each. Your release proves the ones that it needs again, which takes about a minute the first time. Put a claim on a function of yours that makes the call. A `proof fn` about an operation that none of your functions calls is refused, because it "assumes a claim that isn't confirmed".
-
-**Where the proofs stop**
+### Where the proofs stop
 - The proofs cover every member that's a fraction. Irrational members follow, since fractions come as close to them as you like, but that step isn't machine-checked.
 - Which texts are decimals, and what they mean, is defined by `written_number` in exact.stet. It splits a text as the code does, so the two could share a mistake. The tests check that with examples and a separate grammar.
 - `from_decimal` is proved for `Decimal(3)`. The function that does its work is proved for 0 to 18 places.
 - The error bound is proved as a whole number of 2^-24s. That turning it into an F64 loses nothing is argued and tested, and isn't machine-checked.
 - The proofs are about the source, and take floats to follow IEEE 754.
 
-**Only tested**
-- That the six operations give away just one step at each end, lone infinities aside. Their proofs would allow any wider result, even the whole line. So they're compared with a plain version, on random intervals and on every pair of intervals whose ends are awkward, such as zero, subnormals and infinities. Square and square root are also tried on every half float.
-- That optimized code gives the same answers. test/vector_loops.sh builds a loop over lists for each operation, checks that it's vectorized, and compares it with the plain version on those awkward pairs and 200,000 random ones. It tries scaling on every half float, for each k from -45 to 45. slow/every_pair.stet checks that the exact result of the four binary operations is inside, on all four billion pairs of finite half floats. It takes over a minute of processor time, so run it by hand.
-- That an optimized layer gives the same answers. test/large_layer.sh compares one of 4,096 rows by 4,096 inputs, and 20,000 small ones, with a plain version.
-- That a program of yours which says `must not panic` can call anything in the package, and be released. slow/never_panics.sh releases two from new projects. It takes minutes, so run it by hand. test/guards.sh checks that no guard is left for such a release to refuse.
-- That your claims can rely on the package's. slow/callers_claims.sh releases six programs that do, from new projects. It takes minutes, so run it by hand after changing or pruning a proof. A user's release doesn't get proofs/found, so a proof that starts to need a file there should get another step.
-- Widths, midpoints, `contains` on an interval of more than one value, printing, and which `Problem` a refusal gives.
+### Using the proofs in your own claims
+Your own claims can rely on these rules, and tests/callers/every_claim.stet shows how to state each. Their words are defined in claim_words.stet, terms.stet, exact.stet and steps.stet. Your release proves the ones that it needs again, which takes about a minute the first time.
+
+Put a claim on a function of yours that makes the call. A `proof fn` about an operation that none of your functions calls is refused, because it "assumes a claim that isn't confirmed".
+
+## What's only tested
+- The six operations give away just one step at each end, unless a rule above gives the whole line. Their proofs would allow any wider result. So they're compared with a slow, plain version, on random intervals and on every pair of intervals whose ends are awkward, such as zero, subnormals and infinities. Square and square root are also tried on every half float.
+- Loops over the six operations and scaling are vectorized, and give the same answers once they're optimized. They're compared with the plain version on those awkward pairs and 200,000 random ones, and scaling is tried on every half float for each k from -45 to 45. The four operations that take two operands are also tried on all four billion pairs of finite half floats.
+- An optimized layer gives the same answers. One of 4,096 rows by 4,096 inputs, and 20,000 small ones, are compared with the plain version.
+- A program that says `must not panic` can call anything in the package, and a program's claims can rely on the package's. Sample programs of both kinds are released from new projects.
+- Widths, midpoints, printing, `contains` on an interval of more than one value, and which `Problem` a refusal gives are checked by tests alone.
+
+## Changing the package
+MAINTAINING.md says where the code and the tests are, and what to run after a change.
